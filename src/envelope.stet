@@ -1,0 +1,55 @@
+// What the three kinds of file share. Each has four bytes that say which kind it is, then its
+// contents, and then a CRC-32 of all that. Numbers are little-endian.
+import crc
+import cursor { Cursor }
+
+pub table Kind | magic: Str | noun: Str {
+  program      | "TRNP"     | "program"
+  dump         | "TRND"     | "crash dump"
+  unwind_table | "TRNU"     | "unwind table"
+}
+
+pub type BadFile = not_a(Kind) | damaged
+
+pub BadFile is Shown {
+  fn text(self) -> Text {
+    match self {
+      :not_a(kind) => "it isn't a Tern {kind.noun}"
+      :damaged => "it's damaged or incomplete"
+    }
+  }
+}
+
+const magic_size = 4
+const checksum_size = 4
+
+pub fn seal(kind: Kind, contents: [u8]) -> List<u8> {
+  var file = copy kind.magic.bytes
+  file.extend(contents)
+  file.put_le32(crc.crc32(0, file))
+  file
+}
+
+// Has `parse` read the file's contents, all of which it has to use.
+pub fn open<T>(
+  kind: Kind,
+  file: [u8],
+  parse: fn(edit Cursor) -> T fails BadFile | cursor.Error,
+) -> T fails BadFile {
+  if not file.starts_with(kind.magic) { fail :not_a(kind) }
+  end = file.size - checksum_size
+  if end < magic_size or crc.crc32(0, file[..end]) != file.load_le32(end) { fail :damaged }
+
+  var input = cursor.new(file[magic_size..end])
+  value = parse(edit input) catch _ { fail :damaged }
+  if not input.is_at_end() { fail :damaged }
+  value
+}
+
+pub fn read_words(edit input: Cursor, count: u32) -> List<u32> {
+  input.bytes(4 * Int(count)).load_le32s(word => word)
+}
+
+pub fn put_words(edit output: List<u8>, words: [u32]) {
+  for word in words { output.put_le32(word) }
+}

@@ -1,0 +1,51 @@
+// A program is bare code and a place to start. It says nothing of its functions or their frames.
+//
+// Its file holds the entry's position (4 bytes), the number of words (4 bytes), and the words.
+import sha256
+import ./envelope { BadFile }
+import ./machine { CodeSize, Instruction, Position }
+
+// Tells one program from another, so that a dump is never read with the wrong table.
+pub type ProgramId = distinct u64
+
+pub type Program {
+  pub readonly id: ProgramId,
+  pub readonly entry: Position,
+  pub readonly code: List<Instruction>,
+} where entry < code.size <= machine.max_instructions
+
+pub fn Program.size(self) -> CodeSize { @code.size }
+
+pub fn to_file(entry: Position, words: [u32]) -> List<u8> {
+  var contents = List<u8>()
+  envelope.put_words(edit contents, [entry, u32(words.size)])
+  envelope.put_words(edit contents, words)
+  envelope.seal(:program, contents)
+}
+
+pub fn from_file(file: [u8]) -> Program {
+  envelope.open(:program, file, (edit input) => {
+    entry = input.le32()
+    size = input.le32()
+    if not (entry < size <= machine.max_instructions) { fail BadFile.damaged }
+
+    code = decode_all(envelope.read_words(edit input, size))
+    Program { id: ProgramId(sha256.sha256(file).load_le64(0)), entry, code }
+  })
+}
+
+// Marks the instructions that lead outside the code as illegal, so every target that's left is one.
+fn decode_all(words: [u32]) -> List<Instruction> {
+  require words.size <= machine.max_instructions
+
+  var code = List.filled(words.size, Instruction.halt), jumps_ahead = 0
+  for at, word in reverse words {
+    instruction = machine.decode(word, u32(at))
+    leads_outside = instruction.target() is some(target) and target >= words.size
+    lacks_cases = instruction is :switch(_, count) and count > jumps_ahead
+    code[at] = if leads_outside or lacks_cases { :illegal(word) } else { instruction }
+    jumps_ahead = if code[at] is :jump(_) { jumps_ahead + 1 } else { 0 }
+  }
+
+  code
+}
