@@ -32,6 +32,9 @@ From the top, a word has an opcode (6 bits), the registers A and B (4 bits each,
 
 Any other word is illegal, and so is one whose target is outside the code. An instruction that crashes changes nothing, so a call through a null pointer crashes in the caller.
 
+## Assembly
+A line has one instruction, and `;` begins a comment. `name:` is a label, and one that begins with a dot is local to the last one that doesn't. The program starts at the label `start`. Numbers are decimal, or hexadecimal after `0x`, and `word N` puts any word in the code.
+
 ## The calling convention
 The tables take these for granted, and work out all the rest from the code.
 - A function is entered by `call`, by `callr` with an address that came from `addr`, or by a jump.

@@ -38,6 +38,12 @@ pub fn position_of(address: u32, size: CodeSize) -> Position? {
 
 pub fn word_text(word: u32) -> Text { "0x{word.hex(8)}" }
 
+// Reads a number in decimal, or in hexadecimal after 0x.
+pub fn parse_word(text: Str) -> u32? {
+  if text.strip_prefix("0x") is some(digits) { return u32.of(try digits.parse_digits(16)) }
+  u32.of(try text.parse_digits(10))
+}
+
 pub table Operation | mnemonic: Str {
   add               | "add"
   subtract          | "sub"
