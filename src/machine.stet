@@ -36,6 +36,12 @@ pub fn position_of(address: u32, size: CodeSize) -> Position? {
   if 0 <= offset < 4 * size and offset % 4 == 0 { u32(offset / 4) } else { none }
 }
 
+// Counts words from the top of the stack. Returns none if no word of the stack has the address.
+pub fn stack_index(address: u32) -> Size? {
+  depth = stack_top - Int(address)
+  if 0 < depth <= 4 * stack_words and depth % 4 == 0 { depth / 4 - 1 } else { none }
+}
+
 pub fn word_text(word: u32) -> Text { "0x{word.hex(8)}" }
 
 // Reads a number in decimal, or in hexadecimal after 0x.

@@ -3,20 +3,30 @@ import cli
 import io
 import system
 import ./assembler
+import ./emulator
+import ./envelope { BadFile }
+import ./machine
 import ./names
 import ./program
 
 // Derives unwind tables from the Tern machine's code, and prints backtraces from its crash dumps.
 type Command =
   | assemble(source: cli.File, Assemble)  // turn assembly text into a program
+  | run(program: cli.File, Run)           // run a program, and write a dump if it crashes
 
 data Assemble {
   out: cli.File,     // where to write the program
   names: cli.File?,  // where to write its functions' names
 }
 
+data Run {
+  out: cli.File,  // where to write the dump
+  steps: Size?,   // stop after N instructions, and write a dump there
+}
+
 Command is cli.Cli
 Assemble is cli.Cli { out as "-o --out PROGRAM", names as "--names NAMES" }
+Run is cli.Cli { out as "-o --out DUMP", steps as "--steps N" }
 
 const failed: u8 = 2
 
@@ -38,6 +48,7 @@ fn main() -> u8 {
 fn dispatch(command: Command) -> u8 {
   match command {
     :assemble(source, options) => assemble(source, options)
+    :run(file, options) => run(file, options)
   }
 
   0
@@ -50,6 +61,21 @@ fn assemble(source: cli.File, options: Assemble) {
   if options.names is some(file) {
     save(file, names.to_file(assembly.symbols), keep: [source, options.out])
   }
+}
+
+fn run(file: cli.File, options: Run) {
+  crash = emulator.run(load(file, program.from_file), options.steps) else {
+    Console.print("The program ended without a crash, so there's no dump.")
+    return
+  }
+
+  save(options.out, crash.to_file(), keep: [file])
+  Console.print("{crash.cause.description} at {machine.word_text(crash.pc)}")
+}
+
+fn load<T: Owned>(file: cli.File, parse: fn([u8]) -> T fails BadFile) -> T {
+  contents = io.reader(file.path()).read_all()
+  parse(contents) catch e { fail refusal(file, "{e}") }
 }
 
 fn refusal(file: cli.File, reason: Str) -> Refusal {

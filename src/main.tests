@@ -44,3 +44,18 @@ test "an output never overwrites an input" with scenarios {
     expect read_file("a.s") == sample
   })
 }
+
+test "run writes a dump only if the program crashes or is stopped" with scenarios {
+  with_sample(() => {
+    expect run_command("run a.program -o a.dump")
+      == CommandResult { stdout: "trap at 0x00010028\n" }
+    expect run_command("run a.program -o a.dump --steps 2").stdout
+      == "step limit reached at 0x0001000c\n"
+    expect run_command("run a.dump -o b.dump") == refused("a.dump: it isn't a Tern program")
+
+    write_file("b.s", "start: halt")
+    expect run_command("assemble b.s -o b.program") == CommandResult {}
+    expect run_command("run b.program -o b.dump").stdout.contains("no dump")
+    expect read_file("b.dump") is none
+  })
+}
