@@ -1,0 +1,128 @@
+// The first half of the analysis: which registers point into the frame, and at what distance from
+// its base. It's settled before anything is asked about saved registers, so that those answers
+// don't depend on the order in which paths were followed.
+import ./flow { Facts, Flow }
+import ./machine { Instruction, Operation, Register }
+import ./program { Program }
+import ./rule { Base, Reason }
+
+// What one instruction knows about its frame. Offsets are from the frame's base.
+pub data Layout {
+  anchor: Anchor,
+  accessed: i32?,  // The word that it reads or writes.
+  sp_after: i32?,
+}
+
+pub type Anchor = found(Base) | missing(Reason)
+
+pub fn find(program: Program, paths: Flow) -> List<Layout> {
+  unreached = Layout { anchor: :missing(:unreached), accessed: none, sp_after: none }
+  var layouts = List.filled(program.size(), unreached)
+  paths.solve(
+    Values.on_entry(),
+    Values.on_entry(),
+    (at, edit values) => values.step(program.code[at]),
+    (at, values) => { layouts[at] = values.layout(program.code[at]) },
+  )
+
+  layouts
+}
+
+// Offsets and constants wrap, just as the machine's arithmetic does.
+type Value =
+  | frame(i32)  // The frame's base plus this offset.
+  | constant(i32)
+  | untracked
+  | disputed  // Paths disagree about it, or about something that it was computed from.
+
+fn Value.offset(self) -> i32? {
+  if self is :frame(offset) { offset } else { none }
+}
+
+fn compute(operation: Operation, left: Value, right: Value) -> Value {
+  match (operation, left, right) {
+    (_, :disputed, _) | (_, _, :disputed) => :disputed
+    (:add, :frame(a), :constant(b)) | (:add, :constant(a), :frame(b)) => :frame(a +% b)
+    (:add, :constant(a), :constant(b)) => :constant(a +% b)
+    (:subtract, :frame(a), :constant(b)) => :frame(a -% b)
+    (:subtract, :constant(a), :constant(b)) | (:subtract, :frame(a), :frame(b)) => :constant(a -% b)
+    (:multiply, :constant(a), :constant(b)) => :constant(a *% b)
+    else => :untracked
+  }
+}
+
+type Values { registers: [Value; machine.register_count] }
+
+fn Values.on_entry() -> Values {
+  var values = Values { registers: [Value.untracked; machine.register_count] }
+  values.set(:sp, :frame(0))
+  values
+}
+
+Values is Facts {
+  fn merge(edit self, other: Values) -> Bool {
+    var changed = false
+    for i in 0..machine.register_count {
+      if @registers[i] != other.registers[i] and @registers[i] is not :disputed {
+        @registers[i] = :disputed
+        changed = true
+      }
+    }
+
+    changed
+  }
+}
+
+fn Values.get(self, register: Register) -> Value { @registers[Int(register)] }
+fn Values.set(edit self, register: Register, value: Value) { @registers[Int(register)] = value }
+
+fn Values.plus(self, register: Register, n: i32) -> Value {
+  match @get(register) {
+    :frame(offset) => :frame(offset +% n)
+    :constant(number) => :constant(number +% n)
+    :untracked => :untracked
+    :disputed => :disputed
+  }
+}
+
+fn Values.step(edit self, instruction: Instruction) {
+  match instruction {
+    :set(a, n) => @set(a, :constant(n))
+    :add_immediate(a, b, n) => @set(a, @plus(b, n))
+    :compute(operation, a, b, c) => @set(a, compute(operation, @get(b), @get(c)))
+    :load(a, _, _) | :function_address(a, _) => @set(a, :untracked)
+    :push(_) => @set(:sp, @plus(:sp, -4))
+    :pop(a) => {
+      @set(:sp, @plus(:sp, 4))
+      @set(a, :untracked)
+    }
+    :call(_) | :call_register(_) => for register in machine.volatile_registers {
+      @set(register, :untracked)
+    }
+    :store(_, _, _) | :jump(_) | :switch(_, _) | :branch(_, _, _, _) => {}
+    :ret | :halt | :trap | :illegal(_) => {}
+  }
+}
+
+fn Values.layout(self, instruction: Instruction) -> Layout {
+  accessed = match instruction {
+    :load(_, b, n) | :store(_, b, n) => @plus(b, n).offset()
+    :push(_) => @plus(:sp, -4).offset()
+    :pop(_) => @get(:sp).offset()
+    else => none
+  }
+
+  var after = copy self
+  after.step(instruction)
+  Layout { anchor: @anchor(), accessed, sp_after: after.get(:sp).offset() }
+}
+
+// Going backward tries sp, then fp, then the other registers that outlast a call, and then the
+// rest.
+fn Values.anchor(self) -> Anchor {
+  for register in reverse Register.all {
+    if @get(register) is :frame(offset) { return :found(Base { register, offset: 0 -% offset }) }
+  }
+
+  :missing(if @get(:sp) is :disputed { :paths_disagree } else { :base_lost })
+}
