@@ -1,6 +1,23 @@
 // A rule says how to find the caller's frame, just before one instruction runs.
 import ./machine { Register }
 
+pub type Rule =
+  | known(Frame)
+  | outermost(Base)  // The frame that the program started in, which has no caller.
+  | unknown(Reason)
+
+pub data Frame { base: Base, places: [Place; kept_count] }
+
+// The registers whose values on entry are worth finding. For lr, that's the return address.
+pub const kept_count = 7
+pub const kept_registers: [Register; kept_count] = [:lr, :s0, :s1, :s2, :s3, :s4, :fp]
+pub const return_address = 0
+
+pub type Place =
+  | in_register(Register)
+  | on_stack(i32)  // At this offset from the frame's base.
+  | lost
+
 // The frame's base is what sp held when the function was entered. It's this register plus `offset`.
 pub data Base { register: Register, offset: i32 }
 
@@ -10,4 +27,40 @@ pub table Reason | description: Str {
   paths_disagree | "paths disagree about the frame"
   base_lost      | "no register is at a fixed distance from the frame"
   return_lost    | "the return address isn't in one known place"
+}
+
+// As in "base=sp+8 return=[base-4] s0=r2". Saved registers that are still in place are left out.
+pub Rule is Shown {
+  fn text(self) -> Text {
+    match self {
+      :known(frame) => frame_text(frame)
+      :outermost(base) => "{base_text(base)} outermost"
+      :unknown(reason) => "unknown: {reason.description}"
+    }
+  }
+}
+
+fn frame_text(frame: Frame) -> Text {
+  var text = "{base_text(frame.base)} return={place_text(frame.places[return_address])}"
+  for kept, register in kept_registers {
+    if kept != return_address and frame.places[kept] != :in_register(register) {
+      text.add(" {register.name}={place_text(frame.places[kept])}")
+    }
+  }
+
+  text
+}
+
+fn base_text(base: Base) -> Text { "base={base.register.name}{signed_text(base.offset)}" }
+
+fn place_text(place: Place) -> Text {
+  match place {
+    :in_register(register) => register.name
+    :on_stack(offset) => "[base{signed_text(offset)}]"
+    :lost => "?"
+  }
+}
+
+pub fn signed_text(offset: i32) -> Text {
+  if offset < 0 { "{offset}" } else { "+{offset}" }
 }

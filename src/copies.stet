@@ -1,0 +1,119 @@
+// The second half of the analysis: which registers and which words of the frame still hold what the
+// kept registers held on entry.
+import ./flow { Facts }
+import ./layout { Layout }
+import ./machine { Instruction, Register }
+import ./rule { Frame, Place, Rule, kept_count, kept_registers, return_address }
+
+// An index into kept_registers.
+type Kept = u8 where it < kept_count
+
+// A set of registers, with a bit for each.
+type Registers = u16
+
+type Save { kept: Kept, offset: i32 }
+
+// Real code saves a register once or twice. Forgetting further copies can never make a rule wrong,
+// and it keeps the work in proportion to the program's size.
+const max_saves_each = 4
+
+pub type Copies {
+  holders: [Registers; kept_count],
+  saves: List<Save>,  // From the highest offset down.
+  is_outermost: Bool,
+}
+
+pub fn Copies.on_entry(is_outermost: Bool) -> Copies {
+  var holders = [Registers(0); kept_count]
+  for kept, register in kept_registers { holders[kept] = bit(register) }
+  Copies { holders, saves: [], is_outermost }
+}
+
+fn bit(register: Register) -> Registers { u16(1) << Int(register) }
+
+pub Copies is Facts {
+  fn merge(edit self, other: Copies) -> Bool {
+    (holders, save_count, was_outermost) = (@holders, @saves.size, @is_outermost)
+    for kept in 0..kept_count { @holders[kept] &= other.holders[kept] }
+    @saves.retain(save => other.saves.has(save))
+    @is_outermost = @is_outermost and other.is_outermost
+    @holders != holders or @saves.size != save_count or @is_outermost != was_outermost
+  }
+}
+
+pub fn Copies.step(edit self, instruction: Instruction, layout: Layout) {
+  match instruction {
+    :add_immediate(a, b, 0) => @put(a, @kept_in(b))
+    :set(a, _) | :add_immediate(a, _, _) | :compute(_, a, _, _) | :function_address(a, _) =>
+      @put(a, none)
+    :load(a, _, _) => @put(a, @kept_at(layout.accessed))
+    :store(a, _, _) => @store(layout.accessed, @kept_in(a))
+    :push(a) => {
+      @store(layout.accessed, @kept_in(a))
+      @put(:sp, none)
+    }
+    :pop(a) => {
+      @put(:sp, none)
+      @put(a, @kept_at(layout.accessed))
+    }
+    :call(_) | :call_register(_) => for register in machine.volatile_registers {
+      @put(register, none)
+    }
+    :jump(_) | :switch(_, _) | :branch(_, _, _, _) | :ret | :halt | :trap | :illegal(_) => {}
+  }
+
+  // Whatever is below sp may be overwritten.
+  if layout.sp_after is some(sp) {
+    while @saves.last() is some(lowest) and lowest.offset < sp { @saves.pop() }
+  }
+}
+
+fn Copies.kept_in(self, register: Register) -> Kept? {
+  u8(try @holders.find_where(holders => holders & bit(register) != 0))
+}
+
+fn Copies.kept_at(self, accessed: i32?) -> Kept? {
+  offset = try accessed
+  @saves.first_where(save => save.offset == offset)?.kept
+}
+
+fn Copies.put(edit self, register: Register, value: Kept?) {
+  for edit holders in @holders { holders &= ~bit(register) }
+  if value is some(kept) { @holders[kept] |= bit(register) }
+}
+
+fn Copies.store(edit self, accessed: i32?, value: Kept?) {
+  // By the calling convention, a store through a computed address doesn't land on a saved word.
+  offset = accessed else return
+  @saves.retain(save => save.offset != offset)
+
+  // Words from the base up belong to the caller.
+  kept = value else return
+  if offset < 0 and @saves.count(save => save.kept == kept) < max_saves_each {
+    @saves.insert(@saves.count(save => save.offset > offset), Save { kept, offset })
+  }
+}
+
+pub fn Copies.rule(self, layout: Layout) -> Rule {
+  base = match layout.anchor {
+    :found(base) => base
+    :missing(reason) => return :unknown(reason)
+  }
+
+  if @is_outermost { return :outermost(base) }
+
+  // The stack comes first, since a word there outlasts calls and gives the longest rows.
+  var places = [Place.lost; kept_count]
+  for kept in 0..kept_count { places[kept] = best_register(kept, @holders[kept]) }
+  for save in reverse @saves { places[save.kept] = :on_stack(save.offset) }
+  if places[return_address] is :lost { return :unknown(:return_lost) }
+  :known(Frame { base, places })
+}
+
+// A call's rule is also used while its callee runs, so a register that outlasts the call is best.
+// Those have the highest numbers.
+fn best_register(kept: Int, holders: Registers) -> Place {
+  own = kept_registers[kept]
+  if kept != return_address and holders & bit(own) != 0 { return :in_register(own) }
+  if holders == 0 { :lost } else { :in_register(Register.all[holders.bit_width() - 1]) }
+}

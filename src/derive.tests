@@ -1,0 +1,94 @@
+import ./samples { build }
+
+// The rule before each instruction of a function that's called.
+fn rules_of(function: Str) -> List<Text> {
+  program = build("start: call f / halt / g: ret / f: {function}")
+  derived = derive(program)
+  List.filled_by(program.size() - 3, at => "{derived.rule_at(at + 3)}")
+}
+
+fn rule_after(code: Str) -> Text {
+  rules_of("{code} / trap").last() else panic("there's a trap")
+}
+
+test "each step of a function's setup and teardown" {
+  expect rules_of("""
+    push lr / addi sp, sp, -8 / store s0, [sp+4] / set s0, 1 / call g
+    load s0, [sp+4] / addi sp, sp, 8 / pop lr / ret / ret
+    """)
+    == [
+      "base=sp+0 return=lr",
+      "base=sp+4 return=[base-4]",
+      "base=sp+12 return=[base-4]",
+      "base=sp+12 return=[base-4] s0=[base-8]",
+      "base=sp+12 return=[base-4] s0=[base-8]",
+      "base=sp+12 return=[base-4] s0=[base-8]",
+      "base=sp+12 return=[base-4] s0=[base-8]",
+      "base=sp+4 return=[base-4]",
+      "base=sp+0 return=lr",
+      "unknown: no path leads here",
+    ]
+}
+
+test "a value is followed through registers" {
+  expect rule_after("move r3, lr / set lr, 0") == "base=sp+0 return=r3"
+  expect rule_after("move r3, s1 / set s1, 0 / push r3") == "base=sp+4 return=lr s1=[base-4]"
+  expect rule_after("push s0 / move s0, lr") == "base=sp+4 return=s0 s0=[base-4]"
+  expect rule_after("push lr / pop r1 / set lr, 0") == "base=sp+0 return=r1"
+  expect rule_after("push lr / move r3, s1 / set s1, 0 / call g")
+    == "base=sp+4 return=[base-4] s1=?"
+}
+
+test "a return address that's overwritten, freed or left to a callee is lost" {
+  code = each(
+    "call g",
+    "addi lr, lr, 4",
+    "push lr / store r0, [sp] / call g",
+    "push lr / move r1, sp / store r0, [r1] / call g",
+    "push lr / addi sp, sp, 4 / addi sp, sp, -4 / call g",
+    "store lr, [sp-4] / call g",
+    "store lr, [sp] / call g",
+  )
+  expect rule_after(code) == "unknown: the return address isn't in one known place"
+}
+
+test "a second copy serves once the first is gone" {
+  expect rule_after("push lr / push lr / call g / store r0, [sp+4]") == "base=sp+8 return=[base-8]"
+}
+
+test "where paths meet, only the places that they share are kept" {
+  either =
+    "addi sp, sp, -8 / beq r0, r1, .a / store lr, [sp] / jump .b / .a: store lr, [sp+4] / .b:"
+  expect rule_after(either) == "base=sp+8 return=lr"
+  expect rule_after("{either} call g") == "unknown: the return address isn't in one known place"
+  expect rule_after("beq r0, r1, .a / set s2, 0 / .a:") == "base=sp+0 return=lr s2=?"
+}
+
+test "a disputed range is unknown from where the paths meet" {
+  expect rules_of("beq r0, r1, .a / push r0 / .a: set r0, 0 / ret") == [
+    "base=sp+0 return=lr",
+    "base=sp+0 return=lr",
+    "unknown: paths disagree about the frame",
+    "unknown: paths disagree about the frame",
+  ]
+}
+
+test "a frame register settles a dispute, even when one path is laid out after the rest" {
+  rules = rules_of("""
+    push lr / push fp / move fp, sp / beq r0, r1, .cold
+    .back: bne r0, r1, .a / pop r0 / .a: call g / move sp, fp / pop fp / pop lr / ret
+    .cold: push r0 / jump .back
+    """)
+  expect rules[4..8].all(text => text == "base=fp+8 return=[base-4] fp=[base-8]")
+  expect rules[8] == "base=sp+8 return=[base-4] fp=[base-8]"
+}
+
+test "the function after a call that never returns keeps its own rule" {
+  expect rule_after("jump go / die: trap / go: push lr / addr r0, next / call die / next:")
+    == "base=sp+0 return=lr"
+}
+
+test "the first frame is outermost, unless its code is also called" {
+  expect "{derive(build("start: push r0 / halt")).rule_at(1)}" == "base=sp+4 outermost"
+  expect "{derive(build("start: push lr / call start")).rule_at(1)}" == "base=sp+4 return=[base-4]"
+}
