@@ -3,16 +3,19 @@ import cli
 import io
 import system
 import ./assembler
+import ./derive
 import ./emulator
 import ./envelope { BadFile }
+import ./listing
 import ./machine
-import ./names
+import ./names { Names }
 import ./program
 
 // Derives unwind tables from the Tern machine's code, and prints backtraces from its crash dumps.
 type Command =
   | assemble(source: cli.File, Assemble)  // turn assembly text into a program
   | run(program: cli.File, Run)           // run a program, and write a dump if it crashes
+  | list(program: cli.File, Naming)       // print each instruction, with the rule derived for it
 
 data Assemble {
   out: cli.File,     // where to write the program
@@ -24,9 +27,14 @@ data Run {
   steps: Size?,   // stop after N instructions, and write a dump there
 }
 
+data Naming {
+  names: cli.File?,  // a file of names for addresses
+}
+
 Command is cli.Cli
 Assemble is cli.Cli { out as "-o --out PROGRAM", names as "--names NAMES" }
 Run is cli.Cli { out as "-o --out DUMP", steps as "--steps N" }
+Naming is cli.Cli { names as "--names NAMES" }
 
 const failed: u8 = 2
 
@@ -49,6 +57,7 @@ fn dispatch(command: Command) -> u8 {
   match command {
     :assemble(source, options) => assemble(source, options)
     :run(file, options) => run(file, options)
+    :list(file, options) => list(file, options)
   }
 
   0
@@ -71,6 +80,18 @@ fn run(file: cli.File, options: Run) {
 
   save(options.out, crash.to_file(), keep: [file])
   Console.print("{crash.cause.description} at {machine.word_text(crash.pc)}")
+}
+
+fn list(file: cli.File, options: Naming) {
+  code = load(file, program.from_file)
+  labels = load_names(options.names)
+  io.with_stdout(add => listing.write_code(code, derive.derive(code), labels, text => add(text)))
+}
+
+fn load_names(named: cli.File?) -> Names {
+  file = named else return Names.empty()
+  text = io.read_text(file.path())
+  names.from_file(text) catch e { fail refusal(file, "{e}") }
 }
 
 fn load<T: Owned>(file: cli.File, parse: fn([u8]) -> T fails BadFile) -> T {

@@ -59,3 +59,28 @@ test "run writes a dump only if the program crashes or is stopped" with scenario
     expect read_file("b.dump") is none
   })
 }
+
+test "list prints each instruction's rule" with scenarios {
+  with_sample(() => {
+    expect run_command("list a.program --names a.names").stdout == """
+      start:
+        0x00010000  call main                     base=sp+0 outermost
+        0x00010004  halt                          unknown: no path leads here
+      main:
+        0x00010008  push lr                       base=sp+0 return=lr
+        0x0001000c  set s0, 7                     base=sp+4 return=[base-4]
+        0x00010010  call check                    base=sp+4 return=[base-4] s0=?
+        0x00010014  pop lr                        unknown: no path leads here
+        0x00010018  ret                           unknown: no path leads here
+      check:
+        0x0001001c  push lr                       base=sp+0 return=lr
+        0x00010020  push s0                       base=sp+4 return=[base-4]
+        0x00010024  set s0, 9                     base=sp+8 return=[base-4] s0=[base-8]
+        0x00010028  trap                          base=sp+8 return=[base-4] s0=[base-8]
+
+      """
+    expect run_command("list a.program").stdout.starts_with("  0x00010000  call 0x00010008 ")
+    expect run_command("list a.program --names a.s")
+      == refused("a.s: line 1: expected an address and a name")
+  })
+}
