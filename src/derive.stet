@@ -2,13 +2,17 @@
 import ./copies { Copies }
 import ./flow { Flow }
 import ./layout
-import ./machine
+import ./machine { Position }
 import ./program { Program, ProgramId }
 import ./rule { Rule }
 
 // Few rules are different, so each is stored once and the instructions have their numbers.
-pub data Derived { program: ProgramId, rules: List<Rule>, rule_numbers: List<u32> }
-  where 1 <= rule_numbers.size <= machine.max_instructions
+pub data Derived {
+  program: ProgramId,
+  rules: List<Rule>,
+  rule_numbers: List<u32>,
+  calls: List<Position>,
+} where 1 <= rule_numbers.size <= machine.max_instructions
 
 pub fn Derived.rule_at(self, at: Int) -> Rule { @rules[@rule_numbers[at]] }
 
@@ -17,7 +21,7 @@ pub fn derive(program: Program) -> Derived {
   layouts = layout.find(program, paths)
 
   var numbers = Map<Rule, u32>.of_pairs([(:unknown(:unreached), 0)])
-  var rule_numbers = List.filled(program.size(), u32(0))
+  var rule_numbers = List.filled(program.size(), u32(0)), calls = List<Position>()
   var previous = Rule.unknown(:unreached), number = u32(0)
   paths.solve(
     Copies.on_entry(is_outermost: true),
@@ -31,8 +35,9 @@ pub fn derive(program: Program) -> Derived {
       }
 
       rule_numbers[at] = number
+      if program.code[at].is_call() { calls.push(at) }
     },
   )
 
-  Derived { program: program.id, rules: numbers.keys(), rule_numbers }
+  Derived { program: program.id, rules: numbers.keys(), rule_numbers, calls }
 }

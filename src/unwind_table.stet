@@ -1,0 +1,102 @@
+// The packed table. A row is a run of neighboring instructions that have the same rule.
+//
+// Its file holds, in order:
+//   the program's id (8 bytes), its number of instructions (4) and the number of rules (4)
+//   each different rule, as rule_format.stet writes it
+//   the set of positions where a row starts, and the set of calls, as positions.stet writes them
+//   each row's rule number, in the fewest whole bytes that the number of rules allows
+import cursor { Cursor }
+import ./derive { Derived }
+import ./envelope { BadFile }
+import ./machine { CodeSize, Position }
+import ./positions { PositionSet }
+import ./program { ProgramId }
+import ./rule { Rule }
+import ./rule_format
+
+pub type Table {
+  pub readonly program: ProgramId,
+  pub readonly code_size: CodeSize,
+  pub readonly rules: List<Rule>,
+  row_starts: PositionSet,
+  row_rules: List<u32>,
+  calls: PositionSet,  // A return address that doesn't follow one of these has been overwritten.
+}
+
+pub fn pack(derived: Derived) -> Table {
+  var starts = List<Position>(), row_rules = List<u32>()
+  for at, number in derived.rule_numbers {
+    if row_rules.last() != number {
+      starts.push(u32(at))
+      row_rules.push(number)
+    }
+  }
+
+  code_size = derived.rule_numbers.size
+  Table {
+    program: derived.program,
+    code_size,
+    rules: derived.rules,
+    row_starts: PositionSet(starts, code_size),
+    row_rules,
+    calls: PositionSet(derived.calls, code_size),
+  }
+}
+
+pub fn Table.lookup(self, at: Position) -> Rule {
+  @rules[@row_rules[@row_starts.count_through(at) - 1]]
+}
+
+pub fn Table.is_call(self, at: Position) -> Bool { @calls.has(at) }
+
+pub data Row { start: Position, end: CodeSize, rule_number: u32 }
+
+pub fn Table.rows(self) -> List<Row> {
+  starts = @row_starts.members()
+  List.filled_by(starts.size, row => {
+    end = if row + 1 < starts.size { Int(starts[row + 1]) } else { @code_size }
+    Row { start: starts[row], end, rule_number: @row_rules[row] }
+  })
+}
+
+pub fn Table.to_file(self) -> List<u8> {
+  var contents = List<u8>()
+  contents.put_le64(u64(@program))
+  envelope.put_words(edit contents, [u32(@code_size), u32(@rules.size)])
+  for rule in @rules { rule_format.write(rule, edit contents) }
+  @row_starts.write(edit contents)
+  @calls.write(edit contents)
+  width = number_width(u32(@rules.size))
+  for number in @row_rules { contents.extend(number.le_bytes()[..width]) }
+
+  // A table may be kept for years before it's needed, so this is the time to find a fault.
+  file = envelope.seal(:unwind_table, contents)
+  if (from_file(file) catch _ { none }) != self { panic("the table doesn't read back as written") }
+  file
+}
+
+pub fn from_file(file: [u8]) -> Table {
+  envelope.open(:unwind_table, file, (edit input) => {
+    id = ProgramId(input.le64())
+    code_size = CodeSize.of(input.le32()) else fail BadFile.damaged
+    rule_count = input.le32()
+    var rules = List<Rule>()
+    for _ in 0..rule_count { rules.push(rule_format.read_rule(edit input)) }
+
+    row_starts = positions.read_set(edit input, code_size)
+    if not row_starts.has(0) { fail BadFile.damaged }
+    calls = positions.read_set(edit input, code_size)
+    row_rules = List.filled_by(row_starts.size(), _ => read_rule_number(edit input, rule_count))
+    Table { program: id, code_size, rules, row_starts, row_rules, calls }
+  })
+}
+
+fn number_width(rule_count: u32) -> Size {
+  max(rule_count.saturating_sub(1).bit_width(), 1).ceil_div(8)
+}
+
+fn read_rule_number(edit input: Cursor, rule_count: u32) -> u32 {
+  number = input.bytes(number_width(rule_count)).load_le64_padded()
+  if number >= rule_count { fail BadFile.damaged }
+  u32(number)
+}

@@ -1,0 +1,64 @@
+import ./rule { Base }
+import ./samples { build }
+
+fn derived_with(rule_count: Size, take rule_numbers: List<u32>) -> Derived {
+  rules = List.filled_by(rule_count, n => Rule.outermost(Base { register: :sp, offset: i32(n) }))
+  Derived { program: ProgramId(1), rules, rule_numbers, calls: [] }
+}
+
+fn check_packing(derived: Derived) {
+  packed = from_file(pack(derived).to_file())
+  for at in 0..derived.rule_numbers.size { expect packed.lookup(u32(at)) == derived.rule_at(at) }
+
+  // The rows cover the code, and no two neighbors could be merged.
+  var end = 0
+  for row in packed.rows() {
+    expect row.start == end and packed.rules[row.rule_number] == derived.rule_at(row.end - 1)
+    expect end == 0 or derived.rule_at(end - 1) != derived.rule_at(end)
+    end = row.end
+  }
+
+  expect end == derived.rule_numbers.size
+}
+
+type FewRules = u32 where it < 3
+
+test "a lookup in the file gives the derived rule" (runs: List<(FewRules, u8)>) {
+  var numbers: List<u32> = [0]
+  for (number, length) in runs { numbers.grow_by(length, number) }
+  check_packing(derived_with(3, numbers))
+}
+
+test "rule numbers of one, two and three bytes" {
+  count = each(1, 256, 257, 65_536, 65_537)
+  check_packing(derived_with(count, [u32(count - 1), 0, u32(count / 2)]))
+}
+
+const small = "start: call f / halt / f: push lr / set r0, 1 / callr r0 / pop lr / ret"
+
+test "a table's bytes, worked out by hand" {
+  packed = pack(derive.derive(build(small)))
+  file = packed.to_file()
+  expect file[12..file.size - 4] == concat([
+    [u8(7), 0, 0, 0, 4, 0, 0, 0],                     // 7 instructions and 4 rules
+    [u8(0x00), 0x1f, 0, 0x2f, 0, 0, 0x2f, 8, 1, 24],  // unreached, outermost, sp+0, sp+4
+    [u8(4), 0, 0, 2, 3, 6],                           // where rows start
+    [u8(2), 0, 0, 4],                                 // the calls
+    [u8(1), 2, 3, 2],                                 // the rows' rules
+  ])
+  expect packed.is_call(4) and not packed.is_call(3)
+}
+
+test "damage that the checksum misses is refused, or leaves a table that can be used" {
+  file = pack(derive.derive(build(small))).to_file()
+  for at in 0..file.size - 8 {
+    for byte in 0..=u8(255) {
+      var contents = copy file[4..file.size - 4]
+      contents[at] = byte
+      packed = from_file(envelope.seal(:unwind_table, contents)) catch _ { continue }
+      for row in packed.rows() {
+        expect packed.lookup(row.start) == packed.rules[row.rule_number]
+      }
+    }
+  }
+}
