@@ -3,7 +3,8 @@ import ./derive { Derived }
 import ./machine { Instruction, Position, Register, address_of, word_text }
 import ./names { Names }
 import ./program { Program }
-import ./rule { signed_text }
+import ./rule { Reason, signed_text }
+import ./unwind_table { Table }
 
 pub fn write_code<E>(program: Program, derived: Derived, names: Names, write: fn(Str) fails E) {
   rule_texts = derived.rules.map(rule => "{rule}")
@@ -13,6 +14,33 @@ pub fn write_code<E>(program: Program, derived: Derived, names: Names, write: fn
     code = instruction_text(instruction, names).pad_end(28)
     write("  {word_text(address)}  {code}  {rule_texts[derived.rule_numbers[at]]}\n")
   }
+}
+
+// Each row has the addresses of its first and last instructions.
+pub fn write_rows<E>(packed: Table, names: Names, write: fn(Str) fails E) {
+  rule_texts = packed.rules.map(rule => "{rule}")
+  for row in packed.rows() {
+    (first, last) = (address_of(row.start), address_of(row.end - 1))
+    name = names.describe(first).map(text => "{text.pad_end(20)}  ") else ""
+    write("{word_text(first)}-{word_text(last)}  {name}{rule_texts[row.rule_number]}\n")
+  }
+}
+
+pub fn summary(packed: Table, file_size: Size) -> Text {
+  rows = packed.rows()
+  var text = "{packed.code_size.with_noun("instruction")} in {rows.size.with_noun("row")}"
+  text.add(" and {file_size.with_noun("byte")}")
+  for reason in Reason.all {
+    count = rows.sum(row => {
+      if packed.rules[row.rule_number] == :unknown(reason) { row.end - row.start } else { 0 }
+    })
+
+    if count > 0 {
+      text.add("\n{count.with_commas()} unknown: {reason.description}")
+    }
+  }
+
+  text
 }
 
 fn instruction_text(instruction: Instruction, names: Names) -> Text {

@@ -10,12 +10,16 @@ import ./listing
 import ./machine
 import ./names { Names }
 import ./program
+import ./unwind_table
 
 // Derives unwind tables from the Tern machine's code, and prints backtraces from its crash dumps.
 type Command =
-  | assemble(source: cli.File, Assemble)  // turn assembly text into a program
-  | run(program: cli.File, Run)           // run a program, and write a dump if it crashes
-  | list(program: cli.File, Naming)       // print each instruction, with the rule derived for it
+  | assemble(source: cli.File, Assemble)    // turn assembly text into a program
+  | run(program: cli.File, Run)             // run a program, and write a dump if it crashes
+  | list(program: cli.File, Naming)         // print each instruction, with the rule derived for it
+  | derive(program: cli.File, Derive)       // write a program's unwind table
+  | show(table: cli.File, Naming)           // print a table's rows
+  | lookup(table: cli.File, address: Text)  // print the rule at one address
 
 data Assemble {
   out: cli.File,     // where to write the program
@@ -27,6 +31,10 @@ data Run {
   steps: Size?,   // stop after N instructions, and write a dump there
 }
 
+data Derive {
+  out: cli.File,  // where to write the table
+}
+
 data Naming {
   names: cli.File?,  // a file of names for addresses
 }
@@ -34,6 +42,7 @@ data Naming {
 Command is cli.Cli
 Assemble is cli.Cli { out as "-o --out PROGRAM", names as "--names NAMES" }
 Run is cli.Cli { out as "-o --out DUMP", steps as "--steps N" }
+Derive is cli.Cli { out as "-o --out TABLE" }
 Naming is cli.Cli { names as "--names NAMES" }
 
 const failed: u8 = 2
@@ -58,6 +67,9 @@ fn dispatch(command: Command) -> u8 {
     :assemble(source, options) => assemble(source, options)
     :run(file, options) => run(file, options)
     :list(file, options) => list(file, options)
+    :derive(file, options) => write_table(file, options)
+    :show(file, options) => show(file, options)
+    :lookup(file, address) => lookup(file, address)
   }
 
   0
@@ -86,6 +98,28 @@ fn list(file: cli.File, options: Naming) {
   code = load(file, program.from_file)
   labels = load_names(options.names)
   io.with_stdout(add => listing.write_code(code, derive.derive(code), labels, text => add(text)))
+}
+
+fn write_table(file: cli.File, options: Derive) {
+  packed = unwind_table.pack(derive.derive(load(file, program.from_file)))
+  contents = packed.to_file()
+  save(options.out, contents, keep: [file])
+  Console.print(listing.summary(packed, contents.size))
+}
+
+fn show(file: cli.File, options: Naming) {
+  packed = load(file, unwind_table.from_file)
+  labels = load_names(options.names)
+  io.with_stdout(add => listing.write_rows(packed, labels, text => add(text)))
+}
+
+fn lookup(file: cli.File, text: Str) {
+  address = machine.parse_word(text)
+    else fail Refusal { message: "{text}: expected an address, such as 0x00010008" }
+  packed = load(file, unwind_table.from_file)
+  at = machine.position_of(address, packed.code_size)
+    else fail refusal(file, "no instruction starts at {machine.word_text(address)}")
+  Console.print("{packed.lookup(at)}")
 }
 
 fn load_names(named: cli.File?) -> Names {

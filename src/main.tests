@@ -84,3 +84,34 @@ test "list prints each instruction's rule" with scenarios {
       == refused("a.s: line 1: expected an address and a name")
   })
 }
+
+fn with_table(scene: fn()) {
+  with_sample(() => {
+    expect run_command("derive a.program -o a.table") == CommandResult {
+      stdout: "11 instructions in 9 rows and 68 bytes\n3 unknown: no path leads here\n",
+    }
+
+    scene()
+  })
+}
+
+test "show prints a table's rows" with scenarios {
+  with_table(() => {
+    expect run_command("show a.table").stdout
+      .starts_with("0x00010000-0x00010000  base=sp+0 outermost\n")
+    expect run_command("show a.table --names a.names").stdout.ends_with(
+      "0x00010024-0x00010028  check+0x8             base=sp+8 return=[base-4] s0=[base-8]\n"
+    )
+  })
+}
+
+test "lookup prints one rule" with scenarios {
+  with_table(() => {
+    expect run_command("lookup a.table 0x1000c")
+      == CommandResult { stdout: "base=sp+4 return=[base-4]\n" }
+    expect run_command("lookup a.table 0x1002c")
+      == refused("a.table: no instruction starts at 0x0001002c")
+    expect run_command("lookup a.table main")
+      == refused("main: expected an address, such as 0x00010008")
+  })
+}
