@@ -9,7 +9,7 @@ Tern is an invented 32-bit processor. Every instruction is one little-endian wor
 | `s0` to `s4`, `fp` | Saved. A call leaves them as they were. `fp` is the usual frame register, but any can be one |
 | `sp` | The stack pointer. The stack grows down |
 
-Code starts at 0x00010000, holds up to 4,194,304 instructions, and can't be read or written as data. The only other memory is the stack, which is the 1 MiB below 0x80000000. It's read and written in aligned words. A program starts with `sp` at the top of the stack, and 0 everywhere else.
+Code starts at 0x00010000, holds up to 4,194,304 instructions, and can't be read or written as data. The only other memory is the stack, which is the 1 MiB below 0x80000000. It's read and written in aligned words. A program starts with `sp` at the top of the stack, 0xe0f0e0f0 in `lr`, and 0 everywhere else.
 
 ## Instructions
 From the top, a word has an opcode (6 bits), the registers A and B (4 bits each, numbered in the order above), and a signed number N (18 bits). The register C is the low 4 bits of N. A target T is an instruction's position, counted from 0, and takes the 22 bits of B and N. Unused bits are 0.
@@ -25,7 +25,7 @@ From the top, a word has an opcode (6 bits), the registers A and B (4 bits each,
 | 8 | `switch A, N` | Has to be followed by N `jump`s. Takes the Ath of them, counting from 0, or goes past them all if there's no such one |
 | 9, 10 | `call T`, `callr A` | Puts the next instruction's address in `lr`, and goes to T or to the address in A |
 | 11 | `addr A, T` | A = the address of the function at T |
-| 12 | `ret` | Goes to the address in `lr`. If that's 0 and the stack is empty, the program ends |
+| 12 | `ret` | Goes to the address in `lr`. If that's 0xe0f0e0f0, the program ends |
 | 13, 14 | `halt`, `trap` | Ends the program, or crashes it |
 | 16 to 22 | `add`, `sub`, `mul`, `div`, `and`, `or`, `xor` `A, B, C` | Arithmetic, which wraps. `div` is signed, and crashes if C is 0 |
 | 24 to 27 | `beq`, `bne`, `blt`, `bge` `A, B, label` | Goes N instructions from this one if A is equal to, not equal to, less than or at least B, as signed numbers |

@@ -15,6 +15,7 @@ pub type Stop = ended | crashed(Cause)
 pub fn Emulator.new(program: Program) -> Emulator {
   var registers = [u32(0); machine.register_count]
   registers[Int(Register.sp)] = machine.stack_top
+  registers[Int(Register.lr)] = machine.exit_address
   Emulator { program, pc: machine.address_of(program.entry), registers, stack: [] }
 }
 
@@ -67,7 +68,7 @@ pub fn Emulator.step(edit self) fails Stop {
     :call_register(a) => next = @position(@get(a))
     :function_address(a, target) => @set(a, machine.address_of(target))
     :ret => {
-      if @get(:lr) == 0 and @get(:sp) == machine.stack_top { fail :ended }
+      if @get(:lr) == machine.exit_address { fail :ended }
       next = @position(@get(:lr))
     }
     :halt => fail :ended

@@ -38,7 +38,7 @@ test crash_of {
   "pop r0"               => (:bad_address, 0)
   "div r0, r0, r0"       => (:division_by_zero, 0)
   "set r0, 0 / callr r0" => (:bad_jump, 4)
-  "push r0 / ret"        => (:bad_jump, 4)
+  "set lr, 0 / ret"      => (:bad_jump, 4)
   "set r0, 0"            => (:bad_jump, 4)
   "jump start"           => (:out_of_steps, 0)
 }
@@ -50,5 +50,5 @@ test "the dump has the stack from sp up, and a crash changes nothing" {
   dump = dump_of("set r0, 5 / push r0 / addi sp, sp, -4 / push r0 / pop r1 / callr r0")
   expect dump.stack == [5, 0] and dump.word_at(0x7fff_fffc) == 5
   expect dump.word_at(0x7fff_fff4) is none
-  expect dump.registers[Int(Register.lr)] == 0
+  expect dump.registers[Int(Register.lr)] == machine.exit_address
 }

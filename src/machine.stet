@@ -12,6 +12,9 @@ pub const max_instructions = 1 << 22
 pub const stack_top = 0x8000_0000
 pub const stack_words = 1 << 18
 
+// What lr holds at the start. It isn't 0, so that a zeroed stack can't pass for a chain's end.
+pub const exit_address = 0xe0f0_e0f0
+
 // An instruction's place in the code, counted from 0.
 pub type Position = u32 where it < max_instructions
 

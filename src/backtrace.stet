@@ -1,0 +1,127 @@
+// Walks a dump's chain of calls, with nothing but the table to go by.
+import ./dump { Dump }
+import ./machine { Register, word_text }
+import ./rule { Base, Frame, Place, Reason, kept_count, kept_registers, return_address }
+import ./unwind_table { Table }
+
+// A call in progress. The first is at the instruction that crashed, and each other is at its call.
+pub data Activation {
+  address: u32,
+  sp: u32,
+  registers: [u32?; machine.register_count],  // Those that couldn't be recovered are none.
+}
+
+pub fn Activation.get(self, register: Register) -> u32? { @registers[Int(register)] }
+
+// `stop` is none if the chain goes all the way back to the program's start.
+pub data Backtrace { calls: List<Activation>, stop: Stop? }
+
+pub type Stop =
+  | unknown(Reason)
+  | outside_code
+  | base_unavailable(Register)
+  | impossible_base(u32)
+  | return_unavailable
+  | not_after_call(u32)
+  | circular
+
+pub Stop is Shown {
+  fn text(self) -> Text {
+    match self {
+      :unknown(reason) => reason.description
+      :outside_code => "the address isn't in the program's code"
+      :base_unavailable(register) =>
+        "the frame depends on {register.name}, which can't be recovered"
+      :impossible_base(base) => "the frame's base, {word_text(base)}, doesn't fit the stack"
+      :return_unavailable => "the return address can't be recovered"
+      :not_after_call(address) => "the return address, {word_text(address)}, doesn't follow a call"
+      :circular => "the frames go around in a circle"
+    }
+  }
+}
+
+pub type WrongTable {}
+
+pub fn walk(packed: Table, crash: Dump) -> Backtrace fails WrongTable {
+  if packed.program != crash.program { fail WrongTable {} }
+
+  var current = crashed_call(crash), calls: List<Activation> = [current], stackless = 0
+  loop {
+    found = find_caller(packed, crash, current) catch stop { return Backtrace { calls, stop } }
+    caller = found else return Backtrace { calls, stop: none }
+
+    // A frame that saved nothing on the stack needs a kept register for its return address, so only
+    // a false table can have more of them in a row than there are such registers.
+    stackless = if caller.used_stack { 0 } else { stackless + 1 }
+    if stackless > kept_count { return Backtrace { calls, stop: :circular } }
+
+    current = caller.call
+    calls.push(current)
+  }
+}
+
+fn crashed_call(crash: Dump) -> Activation {
+  var registers: [u32?; machine.register_count] = [none; machine.register_count]
+  for i, word in crash.registers { registers[i] = word }
+  Activation { address: crash.pc, sp: crash.registers[Int(Register.sp)], registers }
+}
+
+type Caller { call: Activation, used_stack: Bool }
+
+// Returns none if the call is the outermost.
+fn find_caller(packed: Table, crash: Dump, call: Activation) -> Caller? fails Stop {
+  at = machine.position_of(call.address, packed.code_size) else fail :outside_code
+  match packed.lookup(at) {
+    :known(frame) => unwind(frame, packed, crash, call)
+    :outermost(base) => {
+      address = base_address(base, call)
+      if address != machine.stack_top { fail :impossible_base(address) }
+      none
+    }
+    :unknown(reason) => fail :unknown(reason)
+  }
+}
+
+fn unwind(frame: Frame, packed: Table, crash: Dump, call: Activation) -> Caller? fails Stop {
+  base = base_address(frame.base, call)
+  var registers: [u32?; machine.register_count] = [none; machine.register_count]
+  var used_stack = false
+  for kept, place in frame.places {
+    word = recover(place, base, crash, call)
+    registers[Int(kept_registers[kept])] = word
+    used_stack = used_stack or (place is :on_stack(_) and word is not none)
+  }
+
+  // The caller's own lr was overwritten by its call.
+  returns_to = registers[Int(kept_registers[return_address])].take() else fail :return_unavailable
+  if returns_to == machine.exit_address and base == machine.stack_top { return none }
+
+  // The caller's rule is the one at its call. The instruction after that may have another rule, or
+  // belong to another function if the call never returns.
+  address = returns_to -% 4
+  if not (machine.position_of(address, packed.code_size) is some(at) and packed.is_call(at)) {
+    fail :not_after_call(returns_to)
+  }
+
+  registers[Int(Register.sp)] = base
+  Caller { call: Activation { address, sp: base, registers }, used_stack }
+}
+
+fn base_address(base: Base, call: Activation) -> u32 fails Stop {
+  register = call.get(base.register) else fail :base_unavailable(base.register)
+  address = register +% u32.wrap(base.offset)
+  if not (call.sp <= address <= machine.stack_top) { fail :impossible_base(address) }
+  address
+}
+
+fn recover(place: Place, base: u32, crash: Dump, call: Activation) -> u32? {
+  match place {
+    :in_register(register) => call.get(register)
+    :on_stack(offset) => {
+      // A word below sp has been freed, and a callee may have used it since.
+      address = base +% u32.wrap(offset)
+      if call.sp <= address < base { crash.word_at(address) } else { none }
+    }
+    :lost => none
+  }
+}

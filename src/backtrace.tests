@@ -1,0 +1,113 @@
+import ./derive { Derived }
+import ./emulator
+import ./samples { build }
+
+fn backtrace_of(source: Str) -> Backtrace {
+  program = build(source)
+  crash = emulator.run(program, 1000) else panic("it didn't crash")
+  walk(unwind_table.pack(derive.derive(program)), crash)
+}
+
+// Each call's position, and why the backtrace stopped.
+fn chain(source: Str) -> (List<Int>, Stop?) {
+  found = backtrace_of(source)
+  (found.calls.map(call => (Int(call.address) - machine.code_start) / 4), found.stop)
+}
+
+// Positions 0 and 1 are start's, and f begins at 2.
+fn chain_from(f: Str) -> (List<Int>, Stop?) { chain("start: call f / halt / f: {f}") }
+
+test "a crash before, during and after a function's setup" {
+  expect chain_from("trap") == ([2, 0], none)
+  expect chain_from("push lr / trap") == ([3, 0], none)
+  expect chain_from("push lr / push fp / move fp, sp / sub sp, sp, r0 / trap") == ([6, 0], none)
+  expect chain_from("push lr / set lr, 0 / pop lr / trap") == ([5, 0], none)
+}
+
+test "a call through a null pointer, a tail call and a call that never returns" {
+  expect chain_from("push lr / callr r0") == ([3, 0], none)
+  expect chain_from("push lr / pop lr / jump g / g: trap") == ([5, 0], none)
+  expect chain_from("push lr / call g / g: trap") == ([4, 3, 0], none)
+}
+
+test "a start that calls itself is traced back to the first time" {
+  expect chain("start: push lr / bne r0, r1, .again / set r0, 1 / call start / .again: trap")
+    == ([4, 3], none)
+}
+
+test "saved registers are recovered, and scratch and overwritten ones aren't" {
+  found = backtrace_of(
+    "start: set s0, 1 / set s1, 2 / call f / f: push s0 / set s0, 3 / set s1, 4 / trap"
+  )
+  expect found.calls.map(call => call.get(:s0)) == [3, 1]
+  expect found.calls.map(call => call.get(:s1)) == [4, none]
+  expect found.calls.map(call => call.get(:r0)) == [0, none]
+}
+
+test "it stops at an unknown range, whether that's the crash or a caller" {
+  split = "push lr / beq r0, r1, .a / push r0 / .a:"
+  expect chain_from("{split} trap") == ([5], :unknown(:paths_disagree))
+  expect chain_from("{split} call g / g: trap") == ([6, 5], :unknown(:paths_disagree))
+}
+
+test "it stops where a callee has lost what the caller's rule needs" {
+  expect chain_from("call g / g: trap") == ([3, 2], :return_unavailable)
+  expect chain_from("move s0, lr / call g / g: set s0, 0 / trap") == ([5, 3], :return_unavailable)
+  expect chain_from("push lr / move fp, sp / sub sp, sp, r0 / call g / g: set fp, 0 / trap")
+    == ([7, 5], :base_unavailable(:fp))
+}
+
+test "a word that a moving sp has freed isn't trusted" {
+  found = backtrace_of("""
+    start: call f
+    f: push lr / move fp, sp / push s0 / sub sp, sp, r0 / pop s0 / call g
+    g: push lr / trap
+    """)
+  expect found.calls.size == 3 and found.calls[2].get(:s0) is none
+}
+
+test "an overwritten return address isn't followed, even to code" {
+  smash = "push lr / add r1, sp, r0 / store r2, [r1] / trap"
+  expect chain_from(smash) == ([5], :not_after_call(0))
+  expect chain_from("addr r2, f / {smash}") == ([6], :not_after_call(0x1_0008))
+}
+
+test "an overwritten return address that skips frames doesn't pass for the whole chain" {
+  expect chain_from(
+    "push lr / move r2, lr / call g / g: push lr / add r1, sp, r0 / store r2, [r1] / trap"
+  ) == ([8, 0], :impossible_base(0x7fff_fffc))
+}
+
+expect chain_from("set r0, 0") == ([3], :outside_code)
+
+test "as many frames as can do without the stack" {
+  var source = "start: call f0"
+  for i, register in kept_registers[1..] {
+    source.add(" / f{i}: move {register.name}, lr / call f{i + 1}")
+  }
+
+  expect chain("{source} / f6: trap") == ([13, 12, 10, 8, 6, 4, 2, 0], none)
+}
+
+test "a false table can't make it go on forever" {
+  program = build("start: call f / f: move s0, lr / trap")
+  crash = emulator.run(program, none) else panic("it didn't crash")
+  base = Base { register: :sp, offset: 0 }
+  frame = Frame { base, places: [Place.in_register(:s0); kept_count] }
+  derived = Derived {
+    program: program.id,
+    rules: [:known(frame)],
+    rule_numbers: [0, 0, 0],
+    calls: [0],
+  }
+
+  expect walk(unwind_table.pack(derived), crash).stop == :circular
+}
+
+test "another program's table is refused" {
+  crash = emulator.run(build("start: trap"), none) else panic("it didn't crash")
+  expect walk(
+    unwind_table.pack(derive.derive(build("start: trap / ret"))),
+    crash,
+  ) fails WrongTable {}
+}
