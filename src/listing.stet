@@ -1,5 +1,7 @@
 // The text that the commands print.
+import ./backtrace { Activation, Backtrace }
 import ./derive { Derived }
+import ./dump { Dump }
 import ./machine { Instruction, Position, Register, address_of, word_text }
 import ./names { Names }
 import ./program { Program }
@@ -41,6 +43,44 @@ pub fn summary(packed: Table, file_size: Size) -> Text {
   }
 
   text
+}
+
+pub fn crash_text(crash: Dump) -> Text { "{crash.cause.description} at {word_text(crash.pc)}" }
+
+// Deep recursion would otherwise bury the calls that led to it.
+const max_repeats_shown = 3
+
+pub fn write_backtrace<E>(
+  found: Backtrace,
+  names: Names,
+  shows_registers: Bool,
+  write: fn(Str) fails E,
+) {
+  var depth = 0
+  for same in found.calls.chunks_by(call => call.address) {
+    is_folded = not shows_registers and same.size > max_repeats_shown
+    for i, call in if is_folded { same[..1] } else { same } {
+      name = names.describe(call.address).map(text => "  {text}") else ""
+      write("{"#{depth + i}".pad_end(3)} {word_text(call.address)}{name}\n")
+      if shows_registers { write("    {registers_text(call)}\n") }
+    }
+
+    if is_folded {
+      write("    ... the same, {(same.size - 1).with_commas()} more times\n")
+    }
+
+    depth += same.size
+  }
+
+  if found.stop is some(stop) { write("stopped at #{depth - 1}: {stop}\n") }
+}
+
+const shown_registers: [Register; 7] = [:sp, :fp, :s0, :s1, :s2, :s3, :s4]
+
+fn registers_text(call: Activation) -> Text {
+  shown_registers
+    .map(register => "{register.name}={call.get(register).map(word => "0x{word.hex(1)}") else "?"}")
+    .join(" ")
 }
 
 fn instruction_text(instruction: Instruction, names: Names) -> Text {

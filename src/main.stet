@@ -3,7 +3,9 @@ import cli
 import io
 import system
 import ./assembler
+import ./backtrace
 import ./derive
+import ./dump
 import ./emulator
 import ./envelope { BadFile }
 import ./listing
@@ -14,12 +16,13 @@ import ./unwind_table
 
 // Derives unwind tables from the Tern machine's code, and prints backtraces from its crash dumps.
 type Command =
-  | assemble(source: cli.File, Assemble)    // turn assembly text into a program
-  | run(program: cli.File, Run)             // run a program, and write a dump if it crashes
-  | list(program: cli.File, Naming)         // print each instruction, with the rule derived for it
-  | derive(program: cli.File, Derive)       // write a program's unwind table
-  | show(table: cli.File, Naming)           // print a table's rows
+  | assemble(source: cli.File, Assemble)  // turn assembly text into a program
+  | run(program: cli.File, Run)  // run a program, and write a dump if it crashes
+  | list(program: cli.File, Naming)  // print each instruction, with the rule derived for it
+  | derive(program: cli.File, Derive)  // write a program's unwind table
+  | show(table: cli.File, Naming)  // print a table's rows
   | lookup(table: cli.File, address: Text)  // print the rule at one address
+  | trace(table: cli.File, dump: cli.File, Trace)  // print a dump's chain of calls
 
 data Assemble {
   out: cli.File,     // where to write the program
@@ -39,12 +42,19 @@ data Naming {
   names: cli.File?,  // a file of names for addresses
 }
 
+data Trace {
+  names: cli.File?,  // a file of names for addresses
+  registers: Bool,   // print each frame's sp and saved registers
+}
+
 Command is cli.Cli
 Assemble is cli.Cli { out as "-o --out PROGRAM", names as "--names NAMES" }
 Run is cli.Cli { out as "-o --out DUMP", steps as "--steps N" }
 Derive is cli.Cli { out as "-o --out TABLE" }
 Naming is cli.Cli { names as "--names NAMES" }
+Trace is cli.Cli { names as "--names NAMES", registers as "-r --registers" }
 
+const stopped_early: u8 = 1
 const failed: u8 = 2
 
 // Input that the command can't use, with a message for the user.
@@ -70,6 +80,7 @@ fn dispatch(command: Command) -> u8 {
     :derive(file, options) => write_table(file, options)
     :show(file, options) => show(file, options)
     :lookup(file, address) => lookup(file, address)
+    :trace(table_file, dump_file, options) => return print_backtrace(table_file, dump_file, options)
   }
 
   0
@@ -91,7 +102,7 @@ fn run(file: cli.File, options: Run) {
   }
 
   save(options.out, crash.to_file(), keep: [file])
-  Console.print("{crash.cause.description} at {machine.word_text(crash.pc)}")
+  Console.print(listing.crash_text(crash))
 }
 
 fn list(file: cli.File, options: Naming) {
@@ -120,6 +131,22 @@ fn lookup(file: cli.File, text: Str) {
   at = machine.position_of(address, packed.code_size)
     else fail refusal(file, "no instruction starts at {machine.word_text(address)}")
   Console.print("{packed.lookup(at)}")
+}
+
+fn print_backtrace(table_file: cli.File, dump_file: cli.File, options: Trace) -> u8 {
+  packed = load(table_file, unwind_table.from_file)
+  crash = load(dump_file, dump.from_file)
+  labels = load_names(options.names)
+  found = backtrace.walk(packed, crash) catch _ {
+    fail refusal(dump_file, "it isn't from the program that {table_file.text()} describes")
+  }
+
+  Console.print(listing.crash_text(crash))
+  io.with_stdout(add => {
+    listing.write_backtrace(found, labels, options.registers, text => add(text))
+  })
+
+  if found.stop is none { 0 } else { stopped_early }
 }
 
 fn load_names(named: cli.File?) -> Names {

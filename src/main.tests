@@ -115,3 +115,64 @@ test "lookup prints one rule" with scenarios {
       == refused("main: expected an address, such as 0x00010008")
   })
 }
+
+test "trace prints the chain of calls" with scenarios {
+  with_table(() => {
+    expect run_command("run a.program -o a.dump").exit_code == 0
+    expect run_command("trace a.table a.dump") == CommandResult {
+      stdout: "trap at 0x00010028\n#0  0x00010028\n#1  0x00010010\n#2  0x00010000\n",
+    }
+
+    expect run_command("trace a.table a.dump --names a.names -r").stdout == """
+      trap at 0x00010028
+      #0  0x00010028  check+0xc
+          sp=0x7ffffff4 fp=0x0 s0=0x9 s1=0x0 s2=0x0 s3=0x0 s4=0x0
+      #1  0x00010010  main+0x8
+          sp=0x7ffffffc fp=0x0 s0=0x7 s1=0x0 s2=0x0 s3=0x0 s4=0x0
+      #2  0x00010000  start
+          sp=0x80000000 fp=0x0 s0=? s1=0x0 s2=0x0 s3=0x0 s4=0x0
+
+      """
+  })
+}
+
+// Makes b.table and b.dump.
+fn crash_other(source: Str, run_options: Str = "") {
+  write_file("b.s", source.replace("/", "\n"))
+  expect run_command("assemble b.s -o b.program").exit_code == 0
+  expect run_command("derive b.program -o b.table").exit_code == 0
+  expect run_command("run b.program -o b.dump {run_options}").exit_code == 0
+}
+
+test "a backtrace that stops early says why, and exits with 1" with scenarios {
+  with_sample(() => {
+    crash_other("start: call f / f: beq r0, r1, .a / push r0 / .a: trap")
+    expect run_command("trace b.table b.dump") == CommandResult {
+      exit_code: 1,
+      stdout: "trap at 0x0001000c\n#0  0x0001000c\nstopped at #0: paths disagree about the frame\n",
+    }
+  })
+}
+
+test "recursion is folded" with scenarios {
+  with_sample(() => {
+    crash_other("start: call f / f: push lr / call f", "--steps 11")
+    expect run_command("trace b.table b.dump").stdout == """
+      step limit reached at 0x00010004
+      #0  0x00010004
+      #1  0x00010008
+          ... the same, 4 more times
+      #6  0x00010000
+
+      """
+  })
+}
+
+test "trace refuses files that don't belong together" with scenarios {
+  with_table(() => {
+    crash_other("start: trap")
+    expect run_command("trace a.table b.dump")
+      == refused("b.dump: it isn't from the program that a.table describes")
+    expect run_command("trace b.dump b.table") == refused("b.dump: it isn't a Tern unwind table")
+  })
+}
