@@ -16,6 +16,15 @@ test "sp is followed through pushes, pops, constants and copies" {
   expect anchor_after("push r0 / .again: push r0 / pop r0 / bne r0, r1, .again") == at(:sp, 4)
 }
 
+test "sums and differences of constants and frame addresses" {
+  expect anchor_after("set r0, -8 / add sp, sp, r0 / add sp, r0, sp") == at(:sp, 16)
+  expect anchor_after(
+    "set r0, 8 / addi r1, r0, 4 / add r1, r1, r1 / sub r0, r0, r1 / add sp, sp, r0"
+  ) == at(:sp, 16)
+  expect anchor_after("move r1, sp / push r0 / sub r0, sp, r1 / add sp, sp, r0") == at(:sp, 8)
+  expect anchor_after("set r0, 8 / sub sp, r0, sp") == :missing(:base_lost)
+}
+
 test "paths that disagree leave no anchor, unless a frame register settles it" {
   split = each("beq r0, r1, .a / push r0 / .a:", ".a: push r0 / bne r0, r1, .a")
   expect anchor_after(split) == :missing(:paths_disagree)
