@@ -111,3 +111,8 @@ test "another program's table is refused" {
     crash,
   ) fails WrongTable {}
 }
+
+test "a word that a callee left on the stack doesn't become a frame" {
+  expect chain_from("push lr / call leaky / trap / leaky: push lr / ret")
+    == ([4], :unknown(:base_lost))
+}

@@ -128,42 +128,50 @@ inline fn for_each_jump(program: Program, at: Position, visit: fn(Position)) {
   }
 }
 
-// For each instruction, whether some path from it gets to its own function's `ret`. It works back
-// from each `ret`, so a function that only calls itself is found never to return.
-fn find_returning(program: Program) -> List<Bool> {
-  var sources = Sources(program.size()), pending = List<Position>()
-  for index, instruction in program.code {
-    at = u32(index)
-    for_each_jump(program, at, target => sources.add(at, target))
-    if instruction is :call(callee) { sources.add(at, callee) }
-    if instruction is :ret { pending.push(at) }
-  }
-
-  var returns = program.code.map(instruction => instruction is :ret)
-  while pending.pop() is some(reached) {
-    sources.for_each(reached, at => mark_returning(program, at, edit returns, edit pending))
-    if reached > 0 and may_fall_through(program.code[reached - 1]) {
-      mark_returning(program, reached - 1, edit returns, edit pending)
-    }
-  }
-
-  returns
+// For each instruction, whether some path from it gets to one of the ends, in its own function.
+pub fn Flow.leading_to(self, ends: [Position]) -> List<Bool> {
+  search_back(@program, ends, (callee, _) => @reaches_return[callee])
 }
 
-// One thing that `at` leads to is known to return. A call needs both its callee and what follows.
-fn mark_returning(
-  program: Program,
-  at: Position,
-  edit returns: [Bool],
-  edit pending: List<Position>,
-) {
-  if returns[at] { return }
-  if program.code[at] is :call(callee) and not (returns[callee] and returns.get(at + 1) == true) {
-    return
+// Whether a callee returns is found by the same search, so a function that only calls itself is
+// found never to return.
+fn find_returning(program: Program) -> List<Bool> {
+  var returns = List<Position>()
+  for at, instruction in program.code {
+    if instruction is :ret { returns.push(u32(at)) }
   }
 
-  returns[at] = true
-  pending.push(at)
+  search_back(program, returns, (callee, found) => found[callee])
+}
+
+fn search_back(
+  program: Program,
+  ends: [Position],
+  may_return: fn(Position, [Bool]) -> Bool,
+) -> List<Bool> {
+  var sources = Sources(program.size())
+  for at, instruction in program.code {
+    for_each_jump(program, u32(at), target => sources.add(u32(at), target))
+    if instruction is :call(callee) { sources.add(u32(at), callee) }
+  }
+
+  // Something that each pending instruction leads to has been found.
+  var found = List.filled(program.size(), false), pending = copy ends
+  while pending.pop() is some(at) {
+    if found[at] { continue }
+
+    // A call needs both its callee and what follows it, and is pending again when the other is
+    // found.
+    if program.code[at] is :call(callee) {
+      if found.get(at + 1) != true or not may_return(callee, found) { continue }
+    }
+
+    found[at] = true
+    sources.for_each(at, source => pending.push(source))
+    if at > 0 and may_fall_through(program.code[at - 1]) { pending.push(at - 1) }
+  }
+
+  found
 }
 
 // For each instruction, a linked list of those that jump to it or call it.

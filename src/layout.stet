@@ -2,7 +2,7 @@
 // its base. It's settled before anything is asked about saved registers, so that those answers
 // don't depend on the order in which paths were followed.
 import ./flow { Facts, Flow }
-import ./machine { Instruction, Operation, Register }
+import ./machine { Instruction, Operation, Position, Register }
 import ./program { Program }
 import ./rule { Base, Reason }
 
@@ -16,12 +16,37 @@ pub data Layout {
 pub type Anchor = found(Base) | missing(Reason)
 
 pub fn find(program: Program, paths: Flow) -> List<Layout> {
+  layouts = solve(program, paths, _ => false)
+  var unbalanced = List<Position>()
+  for at, instruction in program.code {
+    if instruction is :ret and layouts[at].sp_after is some(offset) and offset != 0 {
+      unbalanced.push(u32(at))
+    }
+  }
+
+  if unbalanced.is_empty() { return layouts }
+
+  // Some function is seen to break the calling convention, so its callers can't count on sp.
+  is_unbalanced = paths.leading_to(unbalanced)
+  may_be_called_by_address =
+    program.code.any(other => other is :function_address(_, target) and is_unbalanced[target])
+  solve(program, paths, instruction => match instruction {
+    :call(callee) => is_unbalanced[callee]
+    :call_register(_) => may_be_called_by_address
+    else => false
+  })
+}
+
+fn solve(program: Program, paths: Flow, loses_sp: fn(Instruction) -> Bool) -> List<Layout> {
   unreached = Layout { anchor: :missing(:unreached), accessed: none, sp_after: none }
   var layouts = List.filled(program.size(), unreached)
   paths.solve(
     Values.on_entry(),
     Values.on_entry(),
-    (at, edit values) => values.step(program.code[at]),
+    (at, edit values) => {
+      values.step(program.code[at])
+      if loses_sp(program.code[at]) { values.set(:sp, :untracked) }
+    },
     (at, values) => { layouts[at] = values.layout(program.code[at]) },
   )
 

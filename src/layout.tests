@@ -51,3 +51,12 @@ test "a layout has the word that's accessed, and where sp ends up" {
   expect layouts.map(layout => layout.accessed) == [-4, none, -8, none, -4]
   expect layouts.map(layout => layout.sp_after) == [-4, -4, -4, -4, 0]
 }
+
+test "sp is lost after a call to a function that's seen to return with sp elsewhere" {
+  leaky = "jump go / tail: jump leaky / leaky: push r0 / call f / ret / go:"
+  call = each("call leaky", "call tail", "addr r1, leaky / callr r1")
+  expect anchor_after("{leaky} {call}") == :missing(:base_lost)
+  expect anchor_after("{leaky} move fp, sp / {call}") == at(:fp, 0)
+  expect anchor_after("{leaky} move fp, sp / call leaky / move sp, fp / call f / callr r1")
+    == at(:sp, 0)
+}
