@@ -12,7 +12,9 @@ pub data Derived {
   rules: List<Rule>,
   rule_numbers: List<u32>,
   calls: List<Position>,
-} where 1 <= rule_numbers.size <= machine.max_instructions
+}
+  where 1 <= rule_numbers.size <= machine.max_instructions,
+    every number in rule_numbers { number < rules.size }
 
 pub fn Derived.rule_at(self, at: Int) -> Rule { @rules[@rule_numbers[at]] }
 

@@ -16,11 +16,37 @@ pub type PositionSet {
 pub PositionSet is Equal
 
 pub fn PositionSet.new(members: [Position], code_size: CodeSize) -> PositionSet {
+  claim if is_ascending(members) { result.represents(members, code_size) }
+
   page_starts = List.filled_by(code_size.ceil_div(page_size) + 1, page => {
     u32(members.partition_point(member => member < page * page_size))
   })
 
   PositionSet { page_starts, places: members.map(member => u8(member % page_size)) }
+}
+
+pub spec fn is_ascending(members: [Position]) -> Bool {
+  every j in 0..members.size {
+    every i in 0..j { members[i] < members[j] }
+  }
+}
+
+// Whether the first `count` members are the ones that come before the limit.
+pub spec fn splits_at(members: [Position], count: Int, limit: Int) -> Bool {
+  0 <= count <= members.size and every i, member in members { (i < count) == (member < limit) }
+}
+
+pub spec fn PositionSet.represents(self, members: [Position], code_size: Int) -> Bool {
+  is_ascending(members)
+    and @places.size == members.size
+    and (every i, member in members { @places[i] == member % page_size })
+    and code_size <= (@page_starts.size - 1) * page_size
+    and (every page, start in @page_starts { splits_at(members, start, page * page_size) })
+}
+
+pub proof fn counts_exactly(set: PositionSet, members: [Position], code_size: Int, at: Position) {
+  require set.represents(members, code_size), at < code_size
+  claim splits_at(members, set.count_through(at), at + 1)
 }
 
 pub fn PositionSet.size(self) -> Size { @places.size }

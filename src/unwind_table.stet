@@ -24,8 +24,19 @@ pub type Table {
 }
 
 pub fn pack(derived: Derived) -> Table {
+  claim result.code_size == derived.rule_numbers.size
+  claim every at: Position {
+    if at < result.code_size { result.lookup(at) == derived.rule_at(at) }
+  }
+
+  claim every row in 1..result.row_rules.size { result.row_rules[row - 1] != result.row_rules[row] }
+
   var starts = List<Position>(), row_rules = List<u32>()
   for at, number in derived.rule_numbers {
+    invariant positions.is_ascending(starts), every start in starts { start < at }
+    invariant covers(starts, row_rules, derived.rule_numbers, at)
+    invariant every row in 1..row_rules.size { row_rules[row - 1] != row_rules[row] }
+
     if row_rules.last() != number {
       starts.push(u32(at))
       row_rules.push(number)
@@ -33,7 +44,7 @@ pub fn pack(derived: Derived) -> Table {
   }
 
   code_size = derived.rule_numbers.size
-  Table {
+  packed = Table {
     program: derived.program,
     code_size,
     rules: derived.rules,
@@ -41,6 +52,37 @@ pub fn pack(derived: Derived) -> Table {
     row_rules,
     calls: PositionSet(derived.calls, code_size),
   }
+
+  prove every at: Position {
+    if at < code_size { packed.lookup(at) == derived.rule_at(at) }
+  } by {
+    if at < code_size { finds_its_row(packed, starts, derived, at) }
+  }
+
+  packed
+}
+
+// Whether the rows cover the code up to `end`, each with the rule of every instruction in it.
+spec fn covers(starts: [Position], row_rules: [u32], numbers: [u32], end: Int) -> Bool {
+  starts.size == row_rules.size
+    and end <= numbers.size
+    and (end <= 0 or (starts.size > 0 and starts[0] == 0))
+    and every row in 0..starts.size {
+      every at in 0..end {
+        if starts[row] <= at and (row + 1 == starts.size or at < starts[row + 1]) {
+          numbers[at] == row_rules[row]
+        }
+      }
+    }
+}
+
+proof fn finds_its_row(packed: Table, starts: [Position], derived: Derived, at: Position) {
+  require at < derived.rule_numbers.size, packed.rules == derived.rules
+  require packed.row_starts.represents(starts, derived.rule_numbers.size)
+  require covers(starts, packed.row_rules, derived.rule_numbers, derived.rule_numbers.size)
+  claim packed.lookup(at) == derived.rule_at(at)
+
+  positions.counts_exactly(packed.row_starts, starts, derived.rule_numbers.size, at)
 }
 
 pub fn Table.lookup(self, at: Position) -> Rule {
