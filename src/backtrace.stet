@@ -1,7 +1,7 @@
 // Walks a dump's chain of calls, with nothing but the table to go by.
 import ./dump { Dump }
 import ./machine { Register, word_text }
-import ./rule { Base, Frame, Place, Reason, kept_count, kept_registers, return_address }
+import ./rule { Base, Frame, Place, Reason, Rule, kept_count, kept_registers, return_address }
 import ./unwind_table { Table }
 
 // A call in progress. The first is at the instruction that crashed, and each other is at its call.
@@ -43,10 +43,31 @@ pub Stop is Shown {
 pub type WrongTable {}
 
 pub fn walk(packed: Table, crash: Dump) -> Backtrace fails WrongTable {
+  claim fails == (packed.program != crash.program)
+  claim if succeeds {
+    result.calls.size > 0 and result.calls[0].address == crash.pc
+  }
+
+  // It goes on only from an instruction whose frame is known, and only to a call.
+  claim if succeeds {
+    every depth in 1..result.calls.size {
+      is_step(packed, result.calls[depth - 1], result.calls[depth])
+    }
+  }
+
+  // If it ends in an unknown range, it says so.
+  claim if succeeds
+      and rule_at(packed, result.calls[result.calls.size - 1]) is some(:unknown(reason)) {
+    result.stop == :unknown(reason)
+  }
+
   if packed.program != crash.program { fail WrongTable {} }
 
   var current = crashed_call(crash), calls: List<Activation> = [current], stackless = 0
   loop {
+    invariant calls.size > 0 and calls[0].address == crash.pc and calls[calls.size - 1] == current
+    invariant every depth in 1..calls.size { is_step(packed, calls[depth - 1], calls[depth]) }
+
     found = find_caller(packed, crash, current) catch stop { return Backtrace { calls, stop } }
     caller = found else return Backtrace { calls, stop: none }
 
@@ -58,6 +79,17 @@ pub fn walk(packed: Table, crash: Dump) -> Backtrace fails WrongTable {
     current = caller.call
     calls.push(current)
   }
+}
+
+fn rule_at(packed: Table, call: Activation) -> Rule? {
+  packed.lookup(try machine.position_of(call.address, packed.code_size))
+}
+
+fn is_step(packed: Table, callee: Activation, caller: Activation) -> Bool {
+  rule_at(packed, callee) is some(:known(_))
+    and machine.position_of(caller.address, packed.code_size) is some(at)
+    and packed.is_call(at)
+    and callee.sp <= caller.sp
 }
 
 fn crashed_call(crash: Dump) -> Activation {

@@ -95,6 +95,9 @@ fn Copies.store(edit self, accessed: i32?, value: Kept?) {
 }
 
 pub fn Copies.rule(self, layout: Layout) -> Rule {
+  claim if layout.anchor is :missing(reason) { result == :unknown(reason) }
+  claim if result is :known(frame) { layout.anchor == :found(frame.base) }
+
   base = match layout.anchor {
     :found(base) => base
     :missing(reason) => return :unknown(reason)

@@ -86,6 +86,14 @@ fn Values.on_entry() -> Values {
 
 Values is Facts {
   fn merge(edit self, other: Values) -> Bool {
+    // Where two paths meet, the frame is found just if they agree on some register's place in it.
+    claim (@anchor() is :found(_)) == any i in 0..machine.register_count {
+      old @registers[i] is :frame(_) and old @registers[i] == other.registers[i]
+    }
+
+    claim if @anchor() is :found(base) { (old self).has_base(base) and other.has_base(base) }
+    claim result == (self != old self)
+
     var changed = false
     for i in 0..machine.register_count {
       if @registers[i] != other.registers[i] and @registers[i] is not :disputed {
@@ -145,9 +153,16 @@ fn Values.layout(self, instruction: Instruction) -> Layout {
 // Going backward tries sp, then fp, then the other registers that outlast a call, and then the
 // rest.
 fn Values.anchor(self) -> Anchor {
+  claim (result is :found(_)) == any value in @registers { value is :frame(_) }
+  claim if result is :found(base) { @has_base(base) }
+
   for register in reverse Register.all {
     if @get(register) is :frame(offset) { return :found(Base { register, offset: 0 -% offset }) }
   }
 
   :missing(if @get(:sp) is :disputed { :paths_disagree } else { :base_lost })
+}
+
+spec fn Values.has_base(self, base: Base) -> Bool {
+  @registers[Int(base.register)] is :frame(offset) and offset +% base.offset == 0
 }
