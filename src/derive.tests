@@ -92,3 +92,10 @@ test "the first frame is outermost, unless its code is also called" {
   expect "{derive(build("start: push r0 / halt")).rule_at(1)}" == "base=sp+4 outermost"
   expect "{derive(build("start: push lr / call start")).rule_at(1)}" == "base=sp+4 return=[base-4]"
 }
+
+test "only four saved copies of a register are remembered" {
+  five = "push lr / push lr / push lr / push lr / push lr / call g"
+  three_gone = "store r0, [sp+16] / store r0, [sp+12] / store r0, [sp+8]"
+  expect rule_after("{five} / {three_gone}") == "base=sp+20 return=[base-16]"
+  expect rule_after("{five} / {three_gone} / store r0, [sp+4]").starts_with("unknown")
+}

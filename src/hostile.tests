@@ -1,0 +1,78 @@
+// Programs, tables and dumps that no assembler, analysis or crash would make.
+import ./backtrace
+import ./derive { Derived }
+import ./dump { Dump }
+import ./emulator
+import ./envelope
+import ./machine { Instruction, Position }
+import ./program { ProgramId }
+import ./rule { Rule }
+import ./unwind_table
+
+// Brings an instruction's target into the code, where it does more than make the word illegal.
+fn retarget(instruction: Instruction, size: u32) -> Instruction {
+  match instruction {
+    :jump(to) => :jump(to % size)
+    :call(to) => :call(to % size)
+    :function_address(a, to) => :function_address(a, to % size)
+    :branch(condition, a, b, to) => :branch(condition, a, b, to % size)
+    else => instruction
+  }
+}
+
+test "any code gets a table, and any crash of it a backtrace" (code: List<Instruction>, steps: u8) {
+  var words = List<u32>()
+  for at, instruction in code + [:trap] {
+    word = machine.encode(retarget(instruction, u32(code.size + 1)), u32(at))
+    words.push(word else panic("every target is near"))
+  }
+
+  loaded = program.from_file(program.to_file(0, words))
+  derived = derive.derive(loaded)
+  packed = unwind_table.from_file(unwind_table.pack(derived).to_file())
+  for at in 0..words.size { expect packed.lookup(u32(at)) == derived.rule_at(at) }
+  expect packed.rows().chunks_by(row => packed.rules[row.rule_number]).size == packed.rows().size
+
+  if emulator.run(loaded, steps) is some(crash) {
+    expect backtrace.walk(packed, crash).calls[0].address == crash.pc
+  }
+}
+
+// Words that the walk takes seriously, and any other.
+type Word = code(Position) | stack(u8) | other(u32)
+
+fn value(word: Word) -> u32 {
+  match word {
+    :code(at) => machine.address_of(at % 3)
+    :stack(depth) => machine.stack_top - 4 * u32(depth % 16)
+    :other(number) => number
+  }
+}
+
+test "a walk ends, whatever the rules and the dump say" (
+  rules: [Rule; 2],
+  words: [Word; machine.register_count],
+  stack: List<Word>,
+) {
+  id = ProgramId(1)
+  derived = Derived { program: id, rules: copy rules[..], rule_numbers: [0, 1], calls: [0, 1] }
+  var registers = [u32(0); machine.register_count]
+  for i, word in words { registers[i] = value(word) }
+  crash = Dump {
+    program: id,
+    cause: :trap,
+    pc: machine.code_start,
+    registers,
+    stack: stack.map(value),
+  }
+
+  expect backtrace.walk(unwind_table.pack(derived), crash).calls.size <= 8 * (stack.size + 1)
+}
+
+test "a dump with an impossible cause or size is refused" {
+  crash = Dump { program: ProgramId(1), cause: :trap, pc: 0, registers: [0; 16], stack: [] }
+  file = crash.to_file()
+  var contents = copy file[4..file.size - 4]
+  contents[each(8, contents.size - 4, contents.size - 1)] = 200
+  expect dump.from_file(envelope.seal(:dump, contents)) fails :damaged
+}
