@@ -95,14 +95,15 @@ fn assemble(source: cli.File, options: Assemble) {
   }
 }
 
+// A command that writes a file reports on standard error, since the file may be standard output.
 fn run(file: cli.File, options: Run) {
   crash = emulator.run(load(file, program.from_file), options.steps) else {
-    Console.print("The program ended without a crash, so there's no dump.")
+    io.print_error("The program ended without a crash, so there's no dump.")
     return
   }
 
   save(options.out, crash.to_file(), keep: [file])
-  Console.print(listing.crash_text(crash))
+  io.print_error(listing.crash_text(crash))
 }
 
 fn list(file: cli.File, options: Naming) {
@@ -115,7 +116,7 @@ fn write_table(file: cli.File, options: Derive) {
   packed = unwind_table.pack(derive.derive(load(file, program.from_file)))
   contents = packed.to_file()
   save(options.out, contents, keep: [file])
-  Console.print(listing.summary(packed, contents.size))
+  io.print_error(listing.summary(packed, contents.size))
 }
 
 fn show(file: cli.File, options: Naming) {

@@ -48,14 +48,14 @@ test "an output never overwrites an input" with scenarios {
 test "run writes a dump only if the program crashes or is stopped" with scenarios {
   with_sample(() => {
     expect run_command("run a.program -o a.dump")
-      == CommandResult { stdout: "trap at 0x00010028\n" }
-    expect run_command("run a.program -o a.dump --steps 2").stdout
+      == CommandResult { stderr: "trap at 0x00010028\n" }
+    expect run_command("run a.program -o a.dump --steps 2").stderr
       == "step limit reached at 0x0001000c\n"
     expect run_command("run a.dump -o b.dump") == refused("a.dump: it isn't a Tern program")
 
     write_file("b.s", "start: halt")
     expect run_command("assemble b.s -o b.program") == CommandResult {}
-    expect run_command("run b.program -o b.dump").stdout.contains("no dump")
+    expect run_command("run b.program -o b.dump").stderr.contains("no dump")
     expect read_file("b.dump") is none
   })
 }
@@ -88,7 +88,7 @@ test "list prints each instruction's rule" with scenarios {
 fn with_table(scene: fn()) {
   with_sample(() => {
     expect run_command("derive a.program -o a.table") == CommandResult {
-      stdout: "11 instructions in 9 rows and 68 bytes\n3 unknown: no path leads here\n",
+      stderr: "11 instructions in 9 rows and 68 bytes\n3 unknown: no path leads here\n",
     }
 
     scene()
