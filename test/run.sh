@@ -1,7 +1,39 @@
 #!/bin/sh
-# Runs the built program, $PROGRAM, in an empty folder.
+# Takes each example from its source to its backtrace, with the built program, $PROGRAM.
 set -eu
+examples=$(dirname "$0")/../examples
 
-printf 'start: halt\n' > a.s
-"$PROGRAM" assemble a.s -o a.program
-test -s a.program
+# Leaves the backtrace, and then the exit code, in the file out.
+trace_example() {
+  "$PROGRAM" assemble "$examples/$1.s" -o program --names names
+  "$PROGRAM" derive program -o /dev/stdout | cat > table
+  "$PROGRAM" run program -o dump
+  code=0
+  "$PROGRAM" trace table dump --names names > out || code=$?
+  echo "exit $code" >> out
+}
+
+trace_example report
+diff - out <<END
+division by zero at 0x00010058
+#0  0x00010058  average+0xc
+#1  0x00010038  report+0x10
+#2  0x00010018  main+0x10
+#3  0x00010000  start
+exit 0
+END
+
+trace_example dispute
+diff - out <<END
+trap at 0x00010018
+#0  0x00010018  fail
+#1  0x00010014  maybe_push+0xc
+stopped at #1: paths disagree about the frame
+exit 1
+END
+
+head -c 30 table > short
+code=0
+"$PROGRAM" trace short dump 2> err || code=$?
+test "$code" = 2
+echo "unwind: short: it's damaged or incomplete" | diff - err

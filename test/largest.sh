@@ -1,0 +1,38 @@
+#!/bin/sh
+# Runs the largest program that the machine allows through every command, and overflows its stack.
+set -eu
+
+# Each of 262,143 functions of 16 instructions calls the next, with a frame of 8 bytes.
+awk 'BEGIN {
+  print "start: call f0"
+  for (i = 0; i < 13; i++) print "halt"
+  for (f = 0; f < 262143; f++) {
+    print "f" f ": push lr\npush s" f % 5 "\nset r0, 2"
+    print ".again: addi r0, r0, -1\nbeq r0, r1, .skip\npush r0\npop r2\n.skip: bne r0, r1, .again"
+    print "set s" f % 5 ", 1\ncall f" f + 1 "\nadd r0, r0, r1\nadd r0, r0, r1\nadd r0, r0, r1"
+    print "pop s" f % 5 "\npop lr\nret"
+  }
+  print "f262143: set r0, 0\nret"
+}' > source
+
+"$PROGRAM" assemble source -o program --names names
+"$PROGRAM" derive program -o table 2> summary
+grep -q '^4,194,304 instructions' summary
+test "$(wc -c < table)" -lt "$(($(wc -c < program) / 4))"
+test "$("$PROGRAM" lookup table 0x100fffc)" = "base=sp+0 return=lr"
+test "$("$PROGRAM" list program | wc -l)" -eq 4194304
+"$PROGRAM" show table | tail -n 1 | grep -q -- '-0x0100fffc '
+
+# The 131,072nd function fills the stack, and its next push is one too many.
+"$PROGRAM" run program -o dump
+"$PROGRAM" trace table dump --names names > out
+sed -n '2p;3p;$p' out > ends
+diff - ends <<END
+#0  0x0081000c  f131071+0x14
+#1  0x0080ffdc  f131070+0x24
+#131072 0x00010000  start
+END
+
+echo halt >> source
+if "$PROGRAM" assemble source -o program 2> err; then exit 1; fi
+grep -q 'at most 4,194,304 instructions' err
