@@ -11,3 +11,13 @@
 4. A backtrace stops at an unknown range, and says why. It never guesses, and never passes off a part of the chain as the whole.
 5. Neighboring rows of a table never have the same rule.
 6. A damaged file, or a table for another program, is refused. No program, table or dump makes deriving or tracing crash or go on forever.
+
+## Other rules
+- The code that's studied is what can be reached from the entry, by calls, jumps and `addr`. The rest is unknown, as is whatever follows a `call` that can never return.
+- The base is given from `sp` if possible, then from `fp`, and then from any other register at a fixed distance from it.
+- An instruction is also unknown if no register is at a fixed distance from the base, or if no one place has the return address on every path. A saved register with no such place is only marked `?`.
+- After a call to a function that's seen to return with `sp` at the wrong offset, `sp` isn't trusted. Any other function is taken to keep the convention, even one with an unknown range.
+- At most four saved copies of one register are remembered at a time.
+- A backtrace counts as whole only if its last frame's base is the top of the stack.
+- Without `--registers`, more than three frames in a row at one address are folded into one and a count.
+- A command refuses to write over one of its inputs. `run` exits with 0 whether or not the program crashed.
