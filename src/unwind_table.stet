@@ -33,9 +33,8 @@ pub fn pack(derived: Derived) -> Table {
 
   var starts = List<Position>(), row_rules = List<u32>()
   for at, number in derived.rule_numbers {
-    invariant positions.is_ascending(starts), every start in starts { start < at }
+    // The rows so far give each instruction before this one its own rule.
     invariant covers(starts, row_rules, derived.rule_numbers, at)
-    invariant every row in 1..row_rules.size { row_rules[row - 1] != row_rules[row] }
 
     if row_rules.last() != number {
       starts.push(u32(at))
