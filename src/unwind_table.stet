@@ -33,7 +33,10 @@ pub fn pack(derived: Derived) -> Table {
 
   var starts = List<Position>(), row_rules = List<u32>()
   for at, number in derived.rule_numbers {
-    // The rows so far give each instruction before this one its own rule.
+    // The rows so far are in order, which the next line needs.
+    invariant positions.is_ascending(starts), every start in starts { start < at }
+
+    // They give each instruction before this one its own rule.
     invariant covers(starts, row_rules, derived.rule_numbers, at)
 
     if row_rules.last() != number {
