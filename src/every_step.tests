@@ -15,7 +15,7 @@ type Writer { rng: Rng, lines: List<Text> = [], cold: List<Text> = [], labels: I
 
 // What a function's body may do.
 type Room {
-  number: Int,  // It only calls functions with higher numbers, so the program ends.
+  number: Int,  // It only calls functions with higher numbers, or uses up r6, so the program ends.
   may_call: Bool,
   may_move_sp: Bool,  // By an amount that depends on the path.
   writable: List<Text>,
@@ -40,7 +40,7 @@ fn Writer.body(edit self, room: Room, depth: Int) {
 fn Writer.statement(edit self, room: Room, depth: Int) {
   callee = "f{@rng.between(room.number + 1, function_count)}"
   (first, second) = (@label(), @label())
-  match @rng.below(if depth == 0 { 4 } else { 12 }) {
+  match @rng.below(if depth == 0 { 4 } else { 14 }) {
     0 | 1 if room.may_call => @add("call {callee}")
     2 if room.may_call => @add("addr r2, {callee} / callr r2")
     4 => {
@@ -79,11 +79,23 @@ fn Writer.statement(edit self, room: Room, depth: Int) {
       @add("bne r7, r7, {first}")
       @cold.push("{first}: call die")
     }
+    12 if room.may_move_sp => @add("set r0, -{8 << @rng.below(4)} / and sp, sp, r0")
+    13 if room.may_call => @add(
+      "set r0, 0 / beq r6, r0, {first} / addi r6, r6, -1 / call f{@rng.between(0, room.number)} / {first}:"
+    )
     else => @add("move {@rng.choice(room.writable) else "r3"}, r7")
   }
 }
 
-type Style = leaf | pushes | stores | return_in_register | frame_register
+type Style =
+  | leaf
+  | pushes
+  | stores
+  | sized_by_scratch  // Like `stores`, but the size is worked out in a register each time.
+  | sized_by_saved    // It makes room for locals, and keeps their size in a saved register.
+  | return_in_register
+  | frame_register
+  | aligned  // It has a frame register, and rounds sp down.
 
 fn Writer.function(edit self, number: Int) {
   style = Style.all[@rng.below(Style.all.size)]
@@ -96,29 +108,40 @@ fn Writer.function(edit self, number: Int) {
   @add("f{number}:")
   if @rng.chance(0.3) { @maybe_jump(".leave") }
 
-  if style is :stores {
-    @add("addi sp, sp, -{4 * to_save.size + 8}")
+  words = to_save.size + 2
+  size_in_r3 = "set r3, {words} / set r4, 4 / mul r3, r3, r4"
+  uses_stores = style is :stores | :sized_by_scratch
+  has_frame_register = style is :frame_register | :aligned
+  if uses_stores {
+    @add(
+      if style is :stores { "addi sp, sp, -{4 * words}" } else { "{size_in_r3} / sub sp, sp, r3" }
+    )
     for i, name in to_save { @add("store {name}, [sp+{4 * i + 4}]") }
   } else {
     for name in to_save { @add("push {name}") }
   }
 
   if style is :return_in_register { @add("move {special}, lr") }
-  if style is :frame_register { @add("addi {special}, sp, 8") }
+  if style is :sized_by_saved { @add("set {special}, -{4 * words} / add sp, {special}, sp") }
+  if has_frame_register { @add("addi {special}, sp, 8") }
+  if style is :aligned { @add("set r0, -32 / and sp, sp, r0") }
   room = Room {
     number,
     may_call: style is not :leaf,
-    may_move_sp: style is :frame_register,
+    may_move_sp: has_frame_register,
     writable: copy saved[1..],
   }
 
   @body(room, 2)
   if style is :return_in_register { @add("move lr, {special}") }
-  if style is :frame_register { @add("addi sp, {special}, -8") }
+  if style is :sized_by_saved { @add("sub sp, sp, {special}") }
+  if has_frame_register { @add("addi sp, {special}, -8") }
 
-  if style is :stores {
+  if uses_stores {
     for i, name in to_save { @add("load {name}, [sp+{4 * i + 4}]") }
-    @add("addi sp, sp, {4 * to_save.size + 8}")
+    @add(
+      if style is :stores { "addi sp, sp, {4 * words}" } else { "{size_in_r3} / add sp, sp, r3" }
+    )
   } else {
     for name in reverse to_save { @add("pop {name}") }
   }
@@ -131,7 +154,7 @@ fn Writer.function(edit self, number: Int) {
 // last three instructions, which end the program's code, are the only ones after the paths meet.
 fn generate(seed: u32, has_dispute: Bool) -> Text {
   var writer = Writer { rng: random.new(seed) }
-  writer.add("die: trap / start: set r7, {seed % 1000}")
+  writer.add("die: trap / start: set r6, 2 / set r7, {seed % 1000}")
   for i, register in saved_registers { writer.add("set {register.name}, {100 + i}") }
   writer.add("call f0 / call f1 / call f2 / halt")
   for number in 0..function_count { writer.function(number) }
