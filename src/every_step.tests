@@ -1,10 +1,13 @@
 // Generates programs in the styles that compilers use, and stops them before every instruction that
 // they run. Each backtrace is compared with a record of the calls that were really made.
 import random { Rng }
-import ./backtrace
+import ./assembler
+import ./backtrace { Backtrace, Stop }
 import ./derive
 import ./emulator { Emulator }
 import ./machine { Register }
+import ./names { Symbol }
+import ./rule { Reason }
 import ./samples { build }
 import ./unwind_table
 
@@ -150,59 +153,120 @@ fn Writer.function(edit self, number: Int) {
   @lines.append(replace(edit @cold, []))
 }
 
-// The last function pushes a word on one path only, with no frame register, if `has_dispute`. Its
-// last three instructions, which end the program's code, are the only ones after the paths meet.
-fn generate(seed: u32, has_dispute: Bool) -> Text {
+// A function that calls others from an unknown range, though it keeps the calling convention. The
+// range is all of its code from the label that names the reason.
+fn Writer.doubtful_function(edit self, number: Int, reason: Reason) {
+  @add("f{number}: push lr / push s0 / push s1")
+  if @rng.chance(0.3) { @add("call f{number + 1}") }
+  if reason is :paths_disagree {
+    @add("{roll} / move s0, r0 / set r1, 2 / blt s0, r1, paths_disagree{number} / push r7")
+  } else {
+    @add("move r3, sp / set r0, -16 / and sp, sp, r0 / push r3 / set r3, 0")
+  }
+
+  @add("{reason.name}{number}: call f{number + 1}")
+  @body(Room { number, may_call: true, may_move_sp: false, writable: ["s1"] }, 1)
+  @add(
+    if reason is :paths_disagree { "set r1, 2 / blt s0, r1, .a / pop r2 / .a:" } else { "pop sp" }
+  )
+  @add("pop s1 / pop s0 / pop lr / ret")
+  @lines.append(replace(edit @cold, []))
+}
+
+// If `has_doubts`, some functions have an unknown range. The last one always does: it calls
+// nothing, and pushes a word on one path only, with no frame register.
+fn generate(seed: u32, has_doubts: Bool) -> Text {
   var writer = Writer { rng: random.new(seed) }
   writer.add("die: trap / start: set r6, 2 / set r7, {seed % 1000}")
   for i, register in saved_registers { writer.add("set {register.name}, {100 + i}") }
   writer.add("call f0 / call f1 / call f2 / halt")
-  for number in 0..function_count { writer.function(number) }
+  for number in 0..function_count {
+    match writer.rng.below(8) {
+      0 if has_doubts => writer.doubtful_function(number, :paths_disagree)
+      1 if has_doubts => writer.doubtful_function(number, :base_lost)
+      else => writer.function(number)
+    }
+  }
 
   writer.add("f{function_count}: {roll} / set r1, 2")
-  if has_dispute {
-    writer.add("blt r0, r1, .a / push r7 / .a: blt r0, r1, .b / pop r2 / .b:")
+  if has_doubts {
+    writer.add(
+      "blt r0, r1, paths_disagree / push r7 / paths_disagree: blt r0, r1, .b / pop r2 / .b:"
+    )
   }
 
   writer.add("ret")
-  writer.lines.join("\n")
+  writer.lines.join("\n").replace("/", "\n")
 }
 
-// A caller's registers, as they were when it made its call.
-type Caller { address: u32, registers: [u32; machine.register_count] }
+// Why the instruction has to be unknown, going by the generator's labels and not by any analysis.
+fn doubt_at(symbols: [Symbol], address: u32) -> Reason? {
+  label = try symbols.last_where(symbol => symbol.address <= address)
+  Reason.from_name(label.name.trim_chars(digits))
+}
+
+const digits = ascii_set("0123456789")
+
+// A call in progress, with its registers as they were at the address.
+type Call { address: u32, registers: [u32; machine.register_count], doubt: Reason? }
+
+// `real` is the calls in progress, from the innermost.
+fn check_backtrace(found: Backtrace, real: [Call]) {
+  last = real.find_where(call => call.doubt is not none) else real.size - 1
+  expect found.calls.size == last + 1
+  expect found.stop == real[last].doubt.map(reason => Stop.unknown(reason))
+  for depth, call in found.calls {
+    registers = real[depth].registers
+    expect call.address == real[depth].address and call.sp == registers[Int(Register.sp)]
+    expect saved_registers.all(register => call.get(register) == registers[Int(register)])
+  }
+}
 
 const max_steps = 600
 
-test "at every instruction, the backtrace is the real chain of calls" (
-  seed: u32,
-  has_dispute: Bool,
-) {
-  program = build(generate(seed, has_dispute))
+// Passes each backtrace that it has checked to `note`.
+fn check_every_step(seed: u32, has_doubts: Bool, note: fn(Backtrace)) {
+  source = generate(seed, has_doubts)
+  program = build(source)
+  symbols = assembler.assemble(source).symbols
   packed = unwind_table.from_file(unwind_table.pack(derive.derive(program)).to_file())
-  var running = Emulator(program), callers = List<Caller>()
+  var running = Emulator(program), callers = List<Call>()
   for _ in 0..max_steps {
-    at = (Int(running.pc) - machine.code_start) / 4
+    doubt = doubt_at(symbols, running.pc)
+    current = Call { address: running.pc, registers: running.registers, doubt }
     found = backtrace.walk(packed, running.dump(:out_of_steps))
-    expect found.calls[0].address == running.pc
-    if has_dispute and at >= program.size() - 3 {
-      expect found.calls.size == 1 and found.stop == :unknown(:paths_disagree)
-    } else {
-      expect found.stop is none and found.calls.size == callers.size + 1
-      for depth, real in callers.reversed() {
-        call = found.calls[depth + 1]
-        expect call.address == real.address and call.sp == real.registers[Int(Register.sp)]
-        expect saved_registers.all(register => call.get(register) == real.registers[Int(register)])
-      }
-    }
+    check_backtrace(found, (callers + [current]).reversed())
+    note(found)
 
-    if program.code[at].is_call() {
-      callers.push(Caller { address: running.pc, registers: running.registers })
-    }
-
-    if program.code[at] is :ret { callers.pop() }
+    instruction = program.code[(Int(running.pc) - machine.code_start) / 4]
+    if instruction.is_call() { callers.push(current) }
+    if instruction is :ret { callers.pop() }
     running.step() catch stop {
       expect stop == :ended
       return
     }
+  }
+}
+
+test "at every instruction, the backtrace is the real chain of calls" (
+  seed: u32,
+  has_doubts: Bool,
+) {
+  check_every_step(seed, has_doubts, _ => {})
+}
+
+// A change to the generator could otherwise leave the test above with little to check.
+test "the programs reach deep chains, and each unknown range both at the crash and in a caller" {
+  var endings = Set<(Stop?, Bool)>(), deepest = 0
+  for seed in 0..u32(12) {
+    check_every_step(seed, true, found => {
+      endings.add((found.stop, found.calls.size > 1))
+      deepest = max(deepest, found.calls.size)
+    })
+  }
+
+  expect deepest >= 6
+  for stop in [none, Stop.unknown(:paths_disagree), :unknown(:base_lost)] {
+    expect endings.has((stop, false)) and endings.has((stop, true))
   }
 }
