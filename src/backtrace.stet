@@ -1,4 +1,6 @@
 // Walks a dump's chain of calls, with nothing but the table to go by.
+part backtrace_spec
+
 import ./dump { Dump }
 import ./machine { Register, word_text }
 import ./rule { Base, Frame, Place, Reason, Rule, kept_count, kept_registers, return_address }
@@ -44,20 +46,26 @@ pub type WrongTable {}
 
 pub fn walk(packed: Table, crash: Dump) -> Backtrace fails WrongTable {
   claim fails == (packed.program != crash.program)
-  claim if succeeds {
-    result.calls.size > 0 and result.calls[0].address == crash.pc
-  }
+  claim if succeeds { result.calls.size > 0 and is_crash(result.calls[0], crash) }
 
-  // It goes on only from an instruction whose frame is known, and only to a call.
+  // Each caller's address, sp and registers are the ones that its callee's rule and the dump give.
   claim if succeeds {
     every depth in 1..result.calls.size {
-      is_step(packed, result.calls[depth - 1], result.calls[depth])
+      is_caller(packed, crash, result.calls[depth - 1], result.calls[depth])
     }
   }
 
+  // It counts as whole just if its last frame has no caller, and is based at the top of the stack.
+  claim if succeeds {
+    (result.stop is none) == begins_chain(packed, crash, result.calls[result.calls.size - 1])
+  }
+
+  // It never gives up without a cause, and the cause that it gives is true.
+  claim if succeeds and result.stop is some(stop) { is_cause(stop, packed, crash, result.calls) }
+
   // If it ends in an unknown range, it says so.
   claim if succeeds
-      and rule_at(packed, result.calls[result.calls.size - 1]) is some(:unknown(reason)) {
+      and rule_at(packed, result.calls[result.calls.size - 1].address) is some(:unknown(reason)) {
     result.stop == :unknown(reason)
   }
 
@@ -65,8 +73,15 @@ pub fn walk(packed: Table, crash: Dump) -> Backtrace fails WrongTable {
 
   var current = crashed_call(crash), calls: List<Activation> = [current], stackless = 0
   loop {
-    invariant calls.size > 0 and calls[0].address == crash.pc and calls[calls.size - 1] == current
-    invariant every depth in 1..calls.size { is_step(packed, calls[depth - 1], calls[depth]) }
+    invariant calls.size > 0 and is_crash(calls[0], crash) and calls[calls.size - 1] == current
+    invariant every depth in 1..calls.size {
+      is_caller(packed, crash, calls[depth - 1], calls[depth])
+    }
+
+    invariant 0 <= stackless < calls.size, stackless <= kept_count
+    invariant every depth in calls.size - 1 - stackless..calls.size - 1 {
+      is_stackless(packed, crash, calls[depth])
+    }
 
     found = find_caller(packed, crash, current) catch stop { return Backtrace { calls, stop } }
     caller = found else return Backtrace { calls, stop: none }
@@ -81,18 +96,9 @@ pub fn walk(packed: Table, crash: Dump) -> Backtrace fails WrongTable {
   }
 }
 
-fn rule_at(packed: Table, call: Activation) -> Rule? {
-  packed.lookup(try machine.position_of(call.address, packed.code_size))
-}
-
-fn is_step(packed: Table, callee: Activation, caller: Activation) -> Bool {
-  rule_at(packed, callee) is some(:known(_))
-    and machine.position_of(caller.address, packed.code_size) is some(at)
-    and packed.is_call(at)
-    and callee.sp <= caller.sp
-}
-
 fn crashed_call(crash: Dump) -> Activation {
+  claim is_crash(result, crash)
+
   var registers: [u32?; machine.register_count] = [none; machine.register_count]
   for i, word in crash.registers { registers[i] = word }
   Activation { address: crash.pc, sp: crash.registers[Int(Register.sp)], registers }
@@ -102,6 +108,13 @@ type Caller { call: Activation, used_stack: Bool }
 
 // Returns none if the call is the outermost.
 fn find_caller(packed: Table, crash: Dump, call: Activation) -> Caller? fails Stop {
+  claim (succeeds and result is none) == begins_chain(packed, crash, call)
+  claim if fails stop { blocks(stop, packed, crash, call) }
+  claim if succeeds and result is some(caller) {
+    is_caller(packed, crash, call, caller.call)
+      and caller.used_stack != is_stackless(packed, crash, call)
+  }
+
   at = machine.position_of(call.address, packed.code_size) else fail :outside_code
   match packed.lookup(at) {
     :known(frame) => unwind(frame, packed, crash, call)
@@ -147,6 +160,8 @@ fn base_address(base: Base, call: Activation) -> u32 fails Stop {
 }
 
 fn recover(place: Place, base: u32, crash: Dump, call: Activation) -> u32? {
+  claim result == held_in(place, base, crash, call)
+
   match place {
     :in_register(register) => call.get(register)
     :on_stack(offset) => {
