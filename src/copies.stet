@@ -32,13 +32,38 @@ pub fn Copies.on_entry(is_outermost: Bool) -> Copies {
 fn bit(register: Register) -> Registers { u16(1) << Int(register) }
 
 pub Copies is Facts {
+  spec fn implies(self, other: Copies) -> Bool {
+    (every kept in 0..kept_count { other.holders[kept] & @holders[kept] == other.holders[kept] })
+      and (every save in other.saves { @saves.has(save) })
+      and (@is_outermost or not other.is_outermost)
+  }
+
   fn merge(edit self, other: Copies) -> Bool {
+    // Where two paths meet, a register or a word has a copy just if it has that copy on both.
+    claim every kept in 0..kept_count {
+      every register: Register {
+        @holds(kept, register) == ((old self).holds(kept, register) and other.holds(kept, register))
+      }
+    }
+
+    claim every save: Save {
+      @saves.has(save) == ((old @saves).has(save) and other.saves.has(save))
+    }
+
+    // Code that's also reached from a call is never taken for the end of the chain.
+    claim @is_outermost == (old @is_outermost and other.is_outermost)
+    claim result == (self != old self)
+
     (holders, save_count, was_outermost) = (@holders, @saves.size, @is_outermost)
     for kept in 0..kept_count { @holders[kept] &= other.holders[kept] }
     @saves.retain(save => other.saves.has(save))
     @is_outermost = @is_outermost and other.is_outermost
     @holders != holders or @saves.size != save_count or @is_outermost != was_outermost
   }
+}
+
+spec fn Copies.holds(self, kept: Int, register: Register) -> Bool {
+  0 <= kept < kept_count and (@holders[kept] >> Int(register)) & 1 == 1
 }
 
 pub fn Copies.step(edit self, instruction: Instruction, layout: Layout) {

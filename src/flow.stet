@@ -5,9 +5,17 @@ import ./machine { Instruction, Position }
 import ./program { Program }
 
 pub trait Facts {
+  // Whether all that the other facts say is said by these too.
+  spec implies(self, other: Self) -> Bool
+
   // Keeps only what's true on the other path too, and returns whether that changed anything. Facts
   // may only get weaker, and only so many times, or `solve` wouldn't end.
   merge(edit self, other: Self) -> Bool
+    claim (old self).implies(self) and other.implies(self)
+    claim result or identical(self, old self)
+    claim every earlier: Self {
+      if earlier.implies(old self) { earlier.implies(self) }
+    }
 }
 
 // A head is an instruction that can be reached other than from the one before it. Facts are only

@@ -4,6 +4,8 @@ import ./samples { build }
 type Distance { steps: Int }
 
 Distance is Facts {
+  spec fn implies(self, other: Distance) -> Bool { other.steps <= @steps }
+
   fn merge(edit self, other: Distance) -> Bool {
     replace(edit @steps, min(@steps, other.steps)) != @steps
   }

@@ -85,6 +85,12 @@ fn Values.on_entry() -> Values {
 }
 
 Values is Facts {
+  spec fn implies(self, other: Values) -> Bool {
+    every i in 0..machine.register_count {
+      other.registers[i] is :disputed or other.registers[i] == @registers[i]
+    }
+  }
+
   fn merge(edit self, other: Values) -> Bool {
     // Where two paths meet, the frame is found just if they agree on some register's place in it.
     claim (@anchor() is :found(_)) == any i in 0..machine.register_count {
@@ -93,6 +99,11 @@ Values is Facts {
 
     claim if @anchor() is :found(base) { (old self).has_base(base) and other.has_base(base) }
     claim result == (self != old self)
+
+    // Nothing that they agree on is lost.
+    claim every i in 0..machine.register_count {
+      if old @registers[i] == other.registers[i] { @registers[i] == other.registers[i] }
+    }
 
     var changed = false
     for i in 0..machine.register_count {
