@@ -25,7 +25,7 @@ pub fn derive(program: Program) -> Derived {
   var numbers = Map<Rule, u32>.of_pairs([(:unknown(:unreached), 0)])
   var rule_numbers = List.filled(program.size(), u32(0)), calls = List<Position>()
   var previous = Rule.unknown(:unreached), number = u32(0)
-  paths.solve(
+  _ = paths.solve(
     Copies.on_entry(is_outermost: true),
     Copies.on_entry(is_outermost: false),
     (at, edit facts) => facts.step(program.code[at], layouts[at]),

@@ -16,7 +16,7 @@ fn distances(source: Str) -> Text {
   program = build("start: {source}")
   var found: List<Text> = List.filled(program.size(), ".")
   zero = Distance { steps: 0 }
-  Flow(program).solve(
+  _ = Flow(program).solve(
     zero,
     zero,
     (_, edit facts) => { facts.steps += 1 },

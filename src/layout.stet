@@ -40,7 +40,7 @@ pub fn find(program: Program, paths: Flow) -> List<Layout> {
 fn solve(program: Program, paths: Flow, loses_sp: fn(Instruction) -> Bool) -> List<Layout> {
   unreached = Layout { anchor: :missing(:unreached), accessed: none, sp_after: none }
   var layouts = List.filled(program.size(), unreached)
-  paths.solve(
+  _ = paths.solve(
     Values.on_entry(),
     Values.on_entry(),
     (at, edit values) => {
