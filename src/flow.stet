@@ -30,6 +30,7 @@ pub type Flow {
   head_numbers: List<u32>,  // For each instruction, its index in `heads`, or `not_a_head`.
 }
   claim @head_numbers.size == @program.code.size and @reaches_return.size == @program.code.size
+  claim finds_every_return(@program.code, @reaches_return)
   claim @heads.size <= @program.code.size
   claim every number, at in @heads { at < @head_numbers.size and @head_numbers[at] == number }
   claim every at, number in @head_numbers {
@@ -276,8 +277,14 @@ pub fn Flow.leading_to(self, ends: [Position]) -> List<Bool> {
 // Whether a callee returns is found by the same search, so a function that only calls itself is
 // found never to return.
 fn find_returning(program: Program) -> List<Bool> {
+  claim finds_every_return(program.code, result)
+
   var returns = List<Position>()
   for at, instruction in program.code {
+    invariant every earlier in 0..at {
+      if program.code[earlier] is :ret { returns.has(u32(earlier)) }
+    }
+
     if instruction is :ret { returns.push(u32(at)) }
   }
 
@@ -289,15 +296,31 @@ fn search_back(
   ends: [Position],
   may_return: fn(Position, [Bool]) -> Bool,
 ) -> List<Bool> {
-  var sources = Sources(program.size())
-  for at, instruction in program.code {
-    for_each_jump(program, u32(at), target => sources.add(u32(at), target))
-    if instruction is :call(callee) { sources.add(u32(at), callee) }
+  claim result.size == program.code.size
+  claim every end in ends {
+    if program.code.get(end) == :ret { result[end] }
   }
+
+  claim every source in 0..result.size {
+    if leads_to_found(program.code, result, source, may_return) { result[source] }
+  }
+
+  sources = Sources(program)
 
   // Something that each pending instruction leads to has been found.
   var found = List.filled(program.size(), false), pending = copy ends
   while pending.pop() is some(at) {
+    invariant found.size == program.code.size
+    invariant every end in ends {
+      if program.code.get(end) == :ret { found[end] or pending.has(end) }
+    }
+
+    invariant every source in 0..found.size {
+      if leads_to_found(program.code, found, source, may_return) {
+        found[source] or pending.has(u32(source))
+      }
+    }
+
     if found[at] { continue }
 
     // A call needs both its callee and what follows it, and is pending again when the other is
@@ -307,7 +330,7 @@ fn search_back(
     }
 
     found[at] = true
-    sources.for_each(at, source => pending.push(source))
+    sources.list(at, edit pending)
     if at > 0 and may_fall_through(program.code[at - 1]) { pending.push(at - 1) }
   }
 
@@ -316,23 +339,82 @@ fn search_back(
 
 // For each instruction, a linked list of those that jump to it or call it.
 type Sources { first: List<u32>, links: List<Link> }
-type Link { source: Position, next: u32 }
+  // Each list has all of its target's links, from the latest back.
+  claim every i, link in @links {
+    link.target < @first.size and @first[link.target] != end_of_links and i <= @first[link.target]
+  }
+  claim every target, first in @first {
+    first == end_of_links or (first < @links.size and @links[first].target == target)
+  }
+  claim every j, later in @links {
+    (later.next == end_of_links or (later.next < j and @links[later.next].target == later.target))
+      and every i in 0..j {
+        if @links[i].target == later.target { later.next != end_of_links and i <= later.next }
+      }
+  }
+
+type Link { source: Position, next: u32, target: ProofOnly<Position> }
 
 const end_of_links = u32.max_value()
 
-fn Sources.new(size: Size) -> Sources {
-  Sources { first: List.filled(size, end_of_links), links: [] }
+spec fn Sources.has(self, source: Int, target: Int) -> Bool {
+  any link in @links { link.source == source and link.target == target }
+}
+
+fn Sources.new(program: Program) -> Sources {
+  claim every source, instruction in program.code {
+    every target in 0..program.code.size {
+      if leaps_to(instruction, source, target) and instruction is not :function_address(_, _) {
+        result.has(source, target)
+      }
+    }
+  }
+
+  var sources = Sources { first: List.filled(program.size(), end_of_links), links: [] }
+  for at, instruction in program.code {
+    invariant every source in 0..at {
+      every target in 0..program.code.size {
+        if leaps_to(program.code[source], source, target)
+            and program.code[source] is not :function_address(_, _) {
+          sources.has(source, target)
+        }
+      }
+    }
+
+    for_each_jump(program, u32(at), target => sources.add(u32(at), target))
+    if instruction is :call(callee) { sources.add(u32(at), callee) }
+  }
+
+  sources
 }
 
 fn Sources.add(edit self, source: Position, target: Position) {
+  require @links.size < end_of_links
+  claim @has(source, target)
+  claim every earlier: Int {
+    every other: Int {
+      if (old self).has(earlier, other) { @has(earlier, other) }
+    }
+  }
+
   next = replace(edit @first[target], u32(@links.size))
-  @links.push(Link { source, next })
+  @links.push(Link { source, next, target: proof_only(target) })
 }
 
-fn Sources.for_each(self, target: Position, visit: fn(Position)) {
+fn Sources.list(self, target: Position, edit output: List<Position>) {
+  claim every source: Position {
+    if (old output).has(source) or @has(source, target) { output.has(source) }
+  }
+
   var link = @first[target]
   while link != end_of_links {
-    visit(@links[link].source)
+    invariant link == end_of_links or (link < @links.size and @links[link].target == target)
+    invariant every source in old output { output.has(source) }
+    invariant every i, done in @links {
+      if done.target == target and (link == end_of_links or i > link) { output.has(done.source) }
+    }
+
+    output.push(@links[link].source)
     link = @links[link].next
   }
 }

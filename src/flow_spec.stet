@@ -30,14 +30,33 @@ pub spec fn allows<F: Facts>(facts: F?, arriving: F) -> Bool {
 
 // Whether the target can be the next instruction to run in the same function as the source.
 pub spec fn Flow.is_edge(self, source: Int, target: Int) -> Bool {
-  instruction = @program.code.get(source) else return false
+  @program.code.get(source) is some(instruction)
+    and may_go_to(instruction, source, target)
+    and (if instruction is :call(callee) { @reaches_return.get(callee) == true })
+}
+
+// The same, if every call returns.
+spec fn may_go_to(instruction: Instruction, source: Int, target: Int) -> Bool {
   match instruction {
     :jump(to) => target == to
     :branch(_, _, _, to) => target == to or target == source + 1
     :switch(_, count) => source < target <= source + count + 1
-    :call(callee) => target == source + 1 and @reaches_return.get(callee) == true
     :ret | :halt | :trap | :illegal(_) => false
     else => target == source + 1
+  }
+}
+
+// Each instruction that has a path to a `ret` is found, so a callee that can return is never taken
+// for one that can't.
+spec fn finds_every_return(code: [Instruction], found: [Bool]) -> Bool {
+  found.size == code.size and every source, instruction in code {
+    (if instruction is :ret { found[source] }) and every target in 0..code.size {
+      if found[target]
+          and may_go_to(instruction, source, target)
+          and (if instruction is :call(callee) { found.get(callee) == true }) {
+        found[source]
+      }
+    }
   }
 }
 
