@@ -3,6 +3,7 @@ import ./copies { Copies }
 import ./flow { Flow }
 import ./layout
 import ./machine { Position }
+import ./positions
 import ./program { Program, ProgramId }
 import ./rule { Rule }
 
@@ -18,7 +19,20 @@ pub data Derived {
 
 pub fn Derived.rule_at(self, at: Int) -> Rule { @rules[@rule_numbers[at]] }
 
+// No rule has two numbers, and the calls are in order and in the code.
+pub spec fn Derived.is_tidy(self) -> Bool {
+  (every j in 0..@rules.size {
+    every i in 0..j { @rules[i] != @rules[j] }
+  })
+    and positions.is_ascending(@calls)
+    and every call in @calls { call < @rule_numbers.size }
+}
+
 pub fn derive(program: Program) -> Derived {
+  claim result.program == program.id and result.rule_numbers.size == program.code.size
+  claim result.is_tidy()
+  claim every call in result.calls { program.code[call] is :call(_) | :call_register(_) }
+
   paths = Flow(program)
   layouts = layout.find(program, paths)
 
@@ -30,6 +44,8 @@ pub fn derive(program: Program) -> Derived {
     Copies.on_entry(is_outermost: false),
     (at, edit facts) => facts.step(program.code[at], layouts[at]),
     (at, facts) => {
+      invariant positions.is_ascending(calls), every call in calls { call < at }
+
       found = facts.rule(layouts[at])
       if found != previous {
         number = numbers.get_or_insert(found, u32(numbers.size))
@@ -37,7 +53,7 @@ pub fn derive(program: Program) -> Derived {
       }
 
       rule_numbers[at] = number
-      if program.code[at].is_call() { calls.push(at) }
+      if program.code[at].is_call() { calls.push(u32(at)) }
     },
   )
 

@@ -78,7 +78,7 @@ pub fn Flow.solve<F: Facts + Copy + Owned>(
   at_start: F,
   at_call: F,
   step: fn(Position, edit F),
-  visit: fn(Position, F),
+  visit: fn(Int, F),
 ) -> ProofOnly<List<F?>> {
   claim @is_solution(result, at_start, at_call, step)
 
@@ -163,7 +163,7 @@ fn Flow.replay<F: Facts + Copy + Owned>(
   take settled: List<F?>,
   used: ProofOnly<List<F?>>,
   step: fn(Position, edit F),
-  visit: fn(Position, F),
+  visit: fn(Int, F),
 ) -> ProofOnly<List<F?>> {
   proved require settled.size == @heads.size and @follows_runs(used, step, -1)
   proved require every head in 0..@heads.size { identical(settled[head], used[@heads[head]]) }
@@ -196,7 +196,7 @@ fn Flow.replay<F: Facts + Copy + Owned>(
 inline fn visit_and_note<F: Copy + Owned>(
   at: Position,
   facts: F,
-  visit: fn(Position, F),
+  visit: fn(Int, F),
   edit visited: ProofOnly<List<F?>>,
 ) {
   proved require at < visited.size and visited[at] is none

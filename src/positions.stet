@@ -49,6 +49,11 @@ pub proof fn counts_exactly(set: PositionSet, members: [Position], code_size: In
   claim splits_at(members, set.count_through(at), at + 1)
 }
 
+pub proof fn has_exactly(set: PositionSet, members: [Position], code_size: Int, at: Position) {
+  require set.represents(members, code_size), at < code_size
+  claim set.has(at) == members.has(at)
+}
+
 pub fn PositionSet.size(self) -> Size { @places.size }
 
 // How many members are at or before the position.

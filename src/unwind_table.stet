@@ -24,12 +24,20 @@ pub type Table {
 }
 
 pub fn pack(derived: Derived) -> Table {
-  claim result.code_size == derived.rule_numbers.size
+  proved require derived.is_tidy()
+  claim result.program == derived.program and result.code_size == derived.rule_numbers.size
   claim every at: Position {
     if at < result.code_size { result.lookup(at) == derived.rule_at(at) }
   }
 
-  claim every row in 1..result.row_rules.size { result.row_rules[row - 1] != result.row_rules[row] }
+  claim every at: Position {
+    if at < result.code_size { result.is_call(at) == derived.calls.has(at) }
+  }
+
+  // Neighboring rows never have the same rule.
+  claim every row in 1..result.row_rules.size {
+    result.rules[result.row_rules[row - 1]] != result.rules[result.row_rules[row]]
+  }
 
   var starts = List<Position>(), row_rules = List<u32>()
   for at, number in derived.rule_numbers {
@@ -38,6 +46,9 @@ pub fn pack(derived: Derived) -> Table {
 
     // They give each instruction before this one its own rule.
     invariant covers(starts, row_rules, derived.rule_numbers, at)
+
+    invariant every earlier in row_rules { earlier < derived.rules.size }
+    invariant every row in 1..row_rules.size { row_rules[row - 1] != row_rules[row] }
 
     if row_rules.last() != number {
       starts.push(u32(at))
@@ -59,6 +70,14 @@ pub fn pack(derived: Derived) -> Table {
     if at < code_size { packed.lookup(at) == derived.rule_at(at) }
   } by {
     if at < code_size { finds_its_row(packed, starts, derived, at) }
+  }
+
+  prove every at: Position {
+    if at < code_size { packed.is_call(at) == derived.calls.has(at) }
+  } by {
+    if at < code_size {
+      positions.has_exactly(packed.calls, derived.calls, code_size, at)
+    }
   }
 
   packed
