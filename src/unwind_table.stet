@@ -22,6 +22,15 @@ pub type Table {
   row_rules: List<u32>,
   calls: PositionSet,  // A return address that doesn't follow one of these has been overwritten.
 }
+  // These hold whether the table was packed or read from a file.
+  claim @row_starts.is_valid(@code_size) and @calls.is_valid(@code_size) and @row_starts.has_first()
+  claim @row_rules.size == @row_starts.count() and are_row_rules(@row_rules, @rules)
+
+// Each row has a rule, and neighboring rows never have the same one.
+spec fn are_row_rules(numbers: [u32], rules: [Rule]) -> Bool {
+  (every number in numbers { number < rules.size })
+    and every row in 1..numbers.size { rules[numbers[row - 1]] != rules[numbers[row]] }
+}
 
 pub fn pack(derived: Derived) -> Table {
   proved require derived.is_tidy()
@@ -32,11 +41,6 @@ pub fn pack(derived: Derived) -> Table {
 
   claim every at: Position {
     if at < result.code_size { result.is_call(at) == derived.calls.has(at) }
-  }
-
-  // Neighboring rows never have the same rule.
-  claim every row in 1..result.row_rules.size {
-    result.rules[result.row_rules[row - 1]] != result.rules[result.row_rules[row]]
   }
 
   var starts = List<Position>(), row_rules = List<u32>()
@@ -98,7 +102,8 @@ spec fn covers(starts: [Position], row_rules: [u32], numbers: [u32], end: Int) -
 }
 
 proof fn finds_its_row(packed: Table, starts: [Position], derived: Derived, at: Position) {
-  require at < derived.rule_numbers.size, packed.rules == derived.rules
+  require at < packed.code_size, packed.code_size == derived.rule_numbers.size
+  require packed.rules == derived.rules
   require packed.row_starts.represents(starts, derived.rule_numbers.size)
   require covers(starts, packed.row_rules, derived.rule_numbers, derived.rule_numbers.size)
   claim packed.lookup(at) == derived.rule_at(at)
@@ -107,10 +112,18 @@ proof fn finds_its_row(packed: Table, starts: [Position], derived: Derived, at: 
 }
 
 pub fn Table.lookup(self, at: Position) -> Rule {
+  require at < @code_size
+  claim never panics
+
   @rules[@row_rules[@row_starts.count_through(at) - 1]]
 }
 
-pub fn Table.is_call(self, at: Position) -> Bool { @calls.has(at) }
+pub fn Table.is_call(self, at: Position) -> Bool {
+  require at < @code_size
+  claim never panics
+
+  @calls.has(at)
+}
 
 pub data Row { start: Position, end: CodeSize, rule_number: u32 }
 
@@ -138,20 +151,44 @@ pub fn Table.to_file(self) -> List<u8> {
   file
 }
 
-pub fn from_file(file: [u8]) -> Table {
-  envelope.open(:unwind_table, file, (edit input) => {
-    id = ProgramId(input.le64())
-    code_size = CodeSize.of(input.le32()) else fail BadFile.damaged
-    rule_count = input.le32()
-    var rules = List<Rule>()
-    for _ in 0..rule_count { rules.push(rule_format.read_rule(edit input)) }
+pub fn from_file(file: [u8]) -> Table { envelope.open(:unwind_table, file, read_table) }
 
-    row_starts = positions.read_set(edit input, code_size)
-    if not row_starts.has(0) { fail BadFile.damaged }
-    calls = positions.read_set(edit input, code_size)
-    row_rules = List.filled_by(row_starts.size(), _ => read_rule_number(edit input, rule_count))
-    Table { program: id, code_size, rules, row_starts, row_rules, calls }
-  })
+fn read_table(edit input: Cursor) -> Table {
+  id = ProgramId(input.le64())
+  code_size = CodeSize.of(input.le32()) else fail BadFile.damaged
+  rules = read_rules(edit input)
+  row_starts = positions.read_set(edit input, code_size)
+  if not row_starts.has(0) { fail BadFile.damaged }
+  proof positions.first_is_had(row_starts, code_size)
+  calls = positions.read_set(edit input, code_size)
+  row_rules = read_row_rules(edit input, row_starts.size(), rules)
+  Table { program: id, code_size, rules, row_starts, row_rules, calls }
+}
+
+fn read_rules(edit input: Cursor) -> List<Rule> {
+  count = input.le32()
+  var rules = List<Rule>()
+  for _ in 0..count { rules.push(rule_format.read_rule(edit input)) }
+  rules
+}
+
+fn read_row_rules(edit input: Cursor, row_count: Size, rules: [Rule]) -> List<u32> {
+  claim if succeeds { result.size == row_count and are_row_rules(result, rules) }
+
+  var numbers = List<u32>()
+  numbers.reserve(row_count)
+  for row in 0..row_count {
+    invariant numbers.size == row and are_row_rules(numbers, rules)
+
+    number = read_rule_number(edit input, u32(rules.size))
+    if numbers.last() is some(previous) and rules[previous] == rules[number] {
+      fail BadFile.damaged
+    }
+
+    numbers.push(number)
+  }
+
+  numbers
 }
 
 fn number_width(rule_count: u32) -> Size {
@@ -159,6 +196,8 @@ fn number_width(rule_count: u32) -> Size {
 }
 
 fn read_rule_number(edit input: Cursor, rule_count: u32) -> u32 {
+  claim if succeeds { result < rule_count }
+
   number = input.bytes(number_width(rule_count)).load_le64_padded()
   if number >= rule_count { fail BadFile.damaged }
   u32(number)

@@ -62,3 +62,14 @@ test "damage that the checksum misses is refused, or leaves a table that can be 
     }
   }
 }
+
+test "a file whose neighboring rows have the same rule is refused" {
+  file = pack(derived_with(3, [0, 1, 2])).to_file()
+  var contents = copy file[4..file.size - 4]
+  expect contents[16..22] == [0x1f, 0, 0x1f, 2, 0x1f, 4] and contents.ends_with([0, 1, 2])
+
+  // Either the last row gets the number before it, or the last rule becomes the one before it.
+  (at, byte) = each((contents.size - 1, u8(1)), (21, u8(2)))
+  contents[at] = byte
+  expect from_file(envelope.seal(:unwind_table, contents)) fails :damaged
+}
