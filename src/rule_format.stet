@@ -19,6 +19,8 @@ const lost_place = 16
 const first_stack_place = 17
 
 pub fn write(rule: Rule, edit output: List<u8>) {
+  claim output == old output + rule_bytes(rule)
+
   match rule {
     :unknown(reason) => output.push(u8(Int(Kind.unknown) * 16 + Int(reason)))
     :outermost(base) => write_base(:outermost, base, edit output)
@@ -30,60 +32,159 @@ pub fn write(rule: Rule, edit output: List<u8>) {
 }
 
 pub fn read_rule(edit input: Cursor) -> Rule {
+  claim every rule: Rule {
+    if (old input.rest).starts_with(rule_bytes(rule)) {
+      succeeds and result == rule and old input.rest == rule_bytes(rule) + input.rest
+    }
+  }
+
   first = input.u8()
   register = Register.all[first % 16]
   kind = Kind.all.get(first / 16) else fail BadFile.damaged
   match kind {
     :unknown => :unknown(Reason.all.get(first % 16) else fail BadFile.damaged)
-    :outermost => :outermost(Base { register, offset: to_offset(input.varint()) })
+    :outermost => :outermost(Base { register, offset: read_offset(edit input) })
     :known => {
-      base = Base { register, offset: to_offset(input.varint()) }
+      base = Base { register, offset: read_offset(edit input) }
       :known(Frame { base, places: read_places(edit input) })
     }
   }
 }
 
 fn write_base(kind: Kind, base: Base, edit output: List<u8>) {
+  claim output == old output + [u8(Int(kind) * 16 + Int(base.register))] + offset_bytes(base.offset)
+
   output.push(u8(Int(kind) * 16 + Int(base.register)))
   leb128.put_zigzag(edit output, base.offset)
 }
 
+fn read_offset(edit input: Cursor) -> i32 {
+  claim every offset: i32 {
+    if (old input.rest).starts_with(offset_bytes(offset)) {
+      succeeds and result == offset and old input.rest == offset_bytes(offset) + input.rest
+    }
+  }
+
+  to_offset(input.varint())
+}
+
 fn write_places(places: [Place; kept_count], edit output: List<u8>) {
+  claim output == old output + places_bytes(places)
+
   moved_at = output.size
   output.push(0)
   for kept, place in places {
+    invariant output == old output + [moved_bits(places, kept)] + moved_places(places, kept)
+
     if place == :in_register(kept_registers[kept]) { continue }
     output[moved_at] |= u8(1) << kept
-    leb128.put(edit output, match place {
-      :in_register(register) => u64(Int(register))
-      :lost => lost_place
-      :on_stack(offset) => first_stack_place + leb128.zigzag(offset)
-    })
+    leb128.put(edit output, place_code(place))
+  }
+}
+
+fn place_code(place: Place) -> u64 {
+  match place {
+    :in_register(register) => u64(Int(register))
+    :lost => lost_place
+    :on_stack(offset) => first_stack_place + leb128.zigzag(offset)
   }
 }
 
 fn read_places(edit input: Cursor) -> [Place; kept_count] {
+  claim every written: [Place; kept_count] {
+    if (old input.rest).starts_with(places_bytes(written)) {
+      succeeds and result == written and old input.rest == places_bytes(written) + input.rest
+    }
+  }
+
   moved = input.u8()
   if moved >> kept_count != 0 { fail BadFile.damaged }
 
   var places = [Place.lost; kept_count]
   for kept, register in kept_registers {
+    invariant every written: [Place; kept_count] {
+      if (old input.rest).starts_with(places_bytes(written)) {
+        moved == moved_bits(written, kept_count)
+          and (every earlier in 0..kept { places[earlier] == written[earlier] })
+          and old input.rest == [moved] + moved_places(written, kept) + input.rest
+      }
+    }
+
+    prove every written: [Place; kept_count] {
+      if (old input.rest).starts_with(places_bytes(written)) and has_moved(written, kept) {
+        input.rest.starts_with(place_bytes(written[kept]))
+      }
+    } by {
+      places_are_prefix(written, kept + 1, kept_count)
+    }
+
     places[kept] = if (moved >> kept) & 1 == 0 {
       :in_register(register)
     } else {
-      to_place(input.varint())
+      read_place(edit input)
     }
   }
 
   places
 }
 
-fn to_place(code: u64) -> Place {
+fn read_place(edit input: Cursor) -> Place {
+  claim every place: Place {
+    if (old input.rest).starts_with(place_bytes(place)) {
+      succeeds and result == place and old input.rest == place_bytes(place) + input.rest
+    }
+  }
+
+  code = input.varint()
   if code < lost_place { return :in_register(Register.all[Int(code)]) }
   if code == lost_place { :lost } else { :on_stack(to_offset(code - first_stack_place)) }
 }
 
 fn to_offset(zigzag: u64) -> i32 { i32.of(leb128.from_zigzag(zigzag)) else fail BadFile.damaged }
+
+pub spec fn rule_bytes(rule: Rule) -> List<u8> {
+  match rule {
+    :unknown(reason) => [u8(Int(reason))]
+    :outermost(base) => [u8(16 + Int(base.register))] + offset_bytes(base.offset)
+    :known(frame) => [u8(32 + Int(frame.base.register))]
+      + offset_bytes(frame.base.offset)
+      + places_bytes(frame.places)
+  }
+}
+
+spec fn offset_bytes(offset: i32) -> List<u8> { leb128.encoding(leb128.zigzag(offset)) }
+spec fn place_bytes(place: Place) -> List<u8> { leb128.encoding(place_code(place)) }
+
+spec fn places_bytes(places: [Place; kept_count]) -> List<u8> {
+  [moved_bits(places, kept_count)] + moved_places(places, kept_count)
+}
+
+spec fn has_moved(places: [Place; kept_count], kept: Int) -> Bool {
+  0 <= kept < kept_count and places[kept] != :in_register(kept_registers[kept])
+}
+
+// These two are for the first `count` kept registers.
+spec fn moved_bits(places: [Place; kept_count], count: Int) -> u8 {
+  claim result < 128
+  claim every kept in 0..kept_count {
+    ((result >> kept) & 1 == 1) == (kept < count and has_moved(places, kept))
+  }
+
+  if count <= 0 { return 0 }
+  moved_bits(places, count - 1)
+    | if has_moved(places, count - 1) { u8(1) << (count - 1) } else { 0 }
+}
+
+spec fn moved_places(places: [Place; kept_count], count: Int) -> List<u8> {
+  if count <= 0 { return [] }
+  moved_places(places, count - 1)
+    + if has_moved(places, count - 1) { place_bytes(places[count - 1]) } else { [] }
+}
+
+proof fn places_are_prefix(places: [Place; kept_count], count: Int, more: Int) {
+  require 0 <= count <= more
+  claim moved_places(places, count).is_prefix_of(moved_places(places, more))
+}
 
 test "a rule reads back as it was written" (rule: Rule) {
   var file = List<u8>()
