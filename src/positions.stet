@@ -108,35 +108,138 @@ pub fn PositionSet.members(self) -> List<Position> {
 fn PositionSet.page(self, page: Int) -> [u8] { @places[@page_starts[page]..@page_starts[page + 1]] }
 
 pub fn PositionSet.write(self, edit output: List<u8>) {
-  for page in 0..@page_starts.size - 1 { output.put_le16(u16(@page(page).size)) }
+  claim output == old output + @bytes()
+
+  for page in 0..@page_starts.size - 1 {
+    invariant output == old output + size_bytes(@page_starts, page)
+
+    output.put_le16(u16(@page(page).size))
+  }
+
   output.extend(@places)
 }
 
 pub fn read_set(edit input: Cursor, code_size: CodeSize) -> PositionSet {
   claim if succeeds { result.is_valid(code_size) }
+  claim every written: PositionSet {
+    if written.is_valid(code_size) and (old input.rest).starts_with(written.bytes()) {
+      succeeds and result == written and old input.rest == written.bytes() + input.rest
+    }
+  }
+
+  prove every written: PositionSet {
+    if written.is_valid(code_size) {
+      are_page_starts(written.page_starts, code_size.ceil_div(page_size))
+    }
+  } by {
+    if written.is_valid(code_size) { pages_are_small(written, code_size) }
+  }
+
+  page_starts = read_page_starts(edit input, code_size.ceil_div(page_size))
+  set = PositionSet { page_starts, places: copy input.bytes(page_starts[page_starts.size - 1]) }
+  if not set.has_valid_pages(code_size) { fail BadFile.damaged }
+  set
+}
+
+fn read_page_starts(edit input: Cursor, page_count: Size) -> List<u32> {
+  require page_count <= machine.max_instructions / page_size
+  claim if succeeds {
+    result.size == page_count + 1 and result[0] == 0 and result.is_sorted()
+  }
+
+  claim every written: List<u32> {
+    if are_page_starts(written, page_count)
+        and (old input.rest).starts_with(size_bytes(written, page_count)) {
+      succeeds
+        and result == written
+        and old input.rest == size_bytes(written, page_count) + input.rest
+    }
+  }
 
   var page_starts: List<u32> = [0], total = u32(0)
-  for _ in 0..code_size.ceil_div(page_size) {
+  for page in 0..page_count {
+    invariant page_starts.size == page + 1 and page_starts[page] == total and total <= 65_535 * page
+    invariant every written: List<u32> {
+      if are_page_starts(written, page_count)
+          and (old input.rest).starts_with(size_bytes(written, page_count)) {
+        page_starts == written[..page + 1]
+          and old input.rest == size_bytes(written, page) + input.rest
+      }
+    }
+
+    prove every written: List<u32> {
+      size_bytes(written, page + 1).is_prefix_of(size_bytes(written, page_count))
+    } by {
+      sizes_are_prefix(written, page + 1, page_count)
+    }
+
     total += input.le16()
     page_starts.push(total)
   }
 
-  set = PositionSet { page_starts, places: copy input.bytes(total) }
-  for page in 0..page_starts.size - 1 {
-    invariant every earlier in 0..page { set.is_valid_page(earlier, code_size) }
+  page_starts
+}
 
-    var previous = -1
-    for i, place in set.page(page) {
-      invariant previous == if i == 0 { -1 } else { Int(set.page(page)[i - 1]) }
-      invariant every k in page_starts[page]..page_starts[page] + i {
-        page * page_size + set.places[k] < code_size
-          and (k == page_starts[page] or set.places[k - 1] < set.places[k])
+fn PositionSet.has_valid_pages(self, code_size: CodeSize) -> Bool {
+  proved require @page_starts.is_sorted(), every start in @page_starts { start <= @places.size }
+  claim result == every page in 0..@page_starts.size - 1 { @is_valid_page(page, code_size) }
+
+  for page in 0..@page_starts.size - 1 {
+    invariant every earlier in 0..page { @is_valid_page(earlier, code_size) }
+
+    (start, end) = (Int(@page_starts[page]), Int(@page_starts[page + 1]))
+    for i in start..end {
+      if page * page_size + @places[i] >= code_size
+          or (i > start and @places[i - 1] >= @places[i]) {
+        prove not @is_valid_page(page, code_size)
+        return false
       }
-
-      if place <= previous or page * page_size + place >= code_size { fail BadFile.damaged }
-      previous = place
     }
   }
 
-  set
+  true
+}
+
+pub spec fn PositionSet.bytes(self) -> List<u8> {
+  size_bytes(@page_starts, @page_starts.size - 1) + @places
+}
+
+// The sizes of the first `count` pages.
+spec fn size_bytes(page_starts: [u32], count: Int) -> List<u8> {
+  if count <= 0 { return [] }
+  size = Int(page_starts.get(count) else 0) - (page_starts.get(count - 1) else 0)
+  size_bytes(page_starts, count - 1)
+    + [u8(size.floor_mod(256)), u8(size.floor_div(256).floor_mod(256))]
+}
+
+spec fn are_page_starts(starts: [u32], page_count: Int) -> Bool {
+  starts.size == page_count + 1
+    and starts.first() == 0
+    and every page in 0..page_count { 0 <= starts[page + 1] - starts[page] <= page_size }
+}
+
+proof fn sizes_are_prefix(page_starts: [u32], count: Int, more: Int) {
+  require 0 <= count <= more
+  claim size_bytes(page_starts, count).is_prefix_of(size_bytes(page_starts, more))
+}
+
+// A page's places go up, so there are at most 256 of them, and its size fits in two bytes.
+proof fn pages_are_small(set: PositionSet, code_size: Int) {
+  require set.is_valid(code_size)
+  claim are_page_starts(set.page_starts, set.page_starts.size - 1)
+
+  prove every page in 0..set.page_starts.size - 1 {
+    set.page_starts[page + 1] - set.page_starts[page] <= page_size
+  } by {
+    if set.page_starts[page] < set.page_starts[page + 1] {
+      places_go_up(set, code_size, page, set.page_starts[page + 1] - 1)
+    }
+  }
+}
+
+proof fn places_go_up(set: PositionSet, code_size: Int, page: Int, i: Int) {
+  require set.is_valid_page(page, code_size), set.page_starts[page] <= i < set.page_starts[page + 1]
+  claim set.places[i] >= i - set.page_starts[page]
+
+  if i > set.page_starts[page] { places_go_up(set, code_size, page, i - 1) }
 }
