@@ -24,6 +24,7 @@ pub spec fn Derived.is_tidy(self) -> Bool {
   (every j in 0..@rules.size {
     every i in 0..j { @rules[i] != @rules[j] }
   })
+    and @rules.size <= u32.max_value()
     and positions.is_ascending(@calls)
     and every call in @calls { call < @rule_numbers.size }
 }

@@ -24,6 +24,8 @@ const magic_size = 4
 const checksum_size = 4
 
 pub fn seal(kind: Kind, contents: [u8]) -> List<u8> {
+  claim is_sealed(result, kind, contents)
+
   var file = copy kind.magic.bytes
   file.extend(contents)
   file.put_le32(crc.crc32(0, file))
@@ -36,14 +38,31 @@ pub fn open<T>(
   file: [u8],
   parse: fn(edit Cursor) -> T fails BadFile | cursor.Error,
 ) -> T fails BadFile {
-  if not file.starts_with(kind.magic) { fail :not_a(kind) }
-  end = file.size - checksum_size
-  if end < magic_size or crc.crc32(0, file[..end]) != file.load_le32(end) { fail :damaged }
-
-  var input = cursor.new(file[magic_size..end])
+  var input = cursor.new(unseal(kind, file))
   value = parse(edit input) catch _ { fail :damaged }
   if not input.is_at_end() { fail :damaged }
   value
+}
+
+fn unseal(kind: Kind, file: [u8]) -> [u8] fails BadFile {
+  // A file is opened just if it's of that kind and its checksum is right.
+  claim if succeeds { is_sealed(file, kind, result) }
+  claim every contents: List<u8> {
+    if is_sealed(file, kind, contents) { succeeds and result == contents }
+  }
+
+  if not file.starts_with(kind.magic) { fail :not_a(kind) }
+  end = file.size - checksum_size
+  if end < magic_size or crc.crc32(0, file[..end]) != file.load_le32(end) { fail :damaged }
+  file[magic_size..end]
+}
+
+pub spec fn is_sealed(file: [u8], kind: Kind, contents: [u8]) -> Bool {
+  end = 4 + contents.size
+  file.size == end + 4
+    and file[..4] == kind.magic.bytes
+    and file[4..end] == contents
+    and file.load_le32(end) == crc.crc32_of(0, file[..end])
 }
 
 pub fn read_words(edit input: Cursor, count: u32) -> List<u32> {

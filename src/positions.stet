@@ -108,8 +108,11 @@ pub fn PositionSet.members(self) -> List<Position> {
 fn PositionSet.page(self, page: Int) -> [u8] { @places[@page_starts[page]..@page_starts[page + 1]] }
 
 pub fn PositionSet.write(self, edit output: List<u8>) {
+  proved require any code_size: CodeSize { @is_valid(code_size) }
   claim output == old output + @bytes()
+  claim never panics
 
+  proof pages_are_small(self, (@page_starts.size - 1) * page_size)
   for page in 0..@page_starts.size - 1 {
     invariant output == old output + size_bytes(@page_starts, page)
 

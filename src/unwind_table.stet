@@ -1,10 +1,6 @@
 // The packed table. A row is a run of neighboring instructions that have the same rule.
-//
-// Its file holds, in order:
-//   the program's id (8 bytes), its number of instructions (4) and the number of rules (4)
-//   each different rule, as rule_format.stet writes it
-//   the set of positions where a row starts, and the set of calls, as positions.stet writes them
-//   each row's rule number, in the fewest whole bytes that the number of rules allows
+part table_file
+
 import cursor { Cursor }
 import ./derive { Derived }
 import ./envelope { BadFile }
@@ -25,6 +21,7 @@ pub type Table {
   // These hold whether the table was packed or read from a file.
   claim @row_starts.is_valid(@code_size) and @calls.is_valid(@code_size) and @row_starts.has_first()
   claim @row_rules.size == @row_starts.count() and are_row_rules(@row_rules, @rules)
+  claim @rules.size <= u32.max_value()
 
 // Each row has a rule, and neighboring rows never have the same one.
 spec fn are_row_rules(numbers: [u32], rules: [Rule]) -> Bool {
@@ -133,72 +130,4 @@ pub fn Table.rows(self) -> List<Row> {
     end = if row + 1 < starts.size { Int(starts[row + 1]) } else { @code_size }
     Row { start: starts[row], end, rule_number: @row_rules[row] }
   })
-}
-
-pub fn Table.to_file(self) -> List<u8> {
-  var contents = List<u8>()
-  contents.put_le64(u64(@program))
-  envelope.put_words(edit contents, [u32(@code_size), u32(@rules.size)])
-  for rule in @rules { rule_format.write(rule, edit contents) }
-  @row_starts.write(edit contents)
-  @calls.write(edit contents)
-  width = number_width(u32(@rules.size))
-  for number in @row_rules { contents.extend(number.le_bytes()[..width]) }
-
-  // A table may be kept for years before it's needed, so this is the time to find a fault.
-  file = envelope.seal(:unwind_table, contents)
-  if (from_file(file) catch _ { none }) != self { panic("the table doesn't read back as written") }
-  file
-}
-
-pub fn from_file(file: [u8]) -> Table { envelope.open(:unwind_table, file, read_table) }
-
-fn read_table(edit input: Cursor) -> Table {
-  id = ProgramId(input.le64())
-  code_size = CodeSize.of(input.le32()) else fail BadFile.damaged
-  rules = read_rules(edit input)
-  row_starts = positions.read_set(edit input, code_size)
-  if not row_starts.has(0) { fail BadFile.damaged }
-  proof positions.first_is_had(row_starts, code_size)
-  calls = positions.read_set(edit input, code_size)
-  row_rules = read_row_rules(edit input, row_starts.size(), rules)
-  Table { program: id, code_size, rules, row_starts, row_rules, calls }
-}
-
-fn read_rules(edit input: Cursor) -> List<Rule> {
-  count = input.le32()
-  var rules = List<Rule>()
-  for _ in 0..count { rules.push(rule_format.read_rule(edit input)) }
-  rules
-}
-
-fn read_row_rules(edit input: Cursor, row_count: Size, rules: [Rule]) -> List<u32> {
-  claim if succeeds { result.size == row_count and are_row_rules(result, rules) }
-
-  var numbers = List<u32>()
-  numbers.reserve(row_count)
-  for row in 0..row_count {
-    invariant numbers.size == row and are_row_rules(numbers, rules)
-
-    number = read_rule_number(edit input, u32(rules.size))
-    if numbers.last() is some(previous) and rules[previous] == rules[number] {
-      fail BadFile.damaged
-    }
-
-    numbers.push(number)
-  }
-
-  numbers
-}
-
-fn number_width(rule_count: u32) -> Size {
-  max(rule_count.saturating_sub(1).bit_width(), 1).ceil_div(8)
-}
-
-fn read_rule_number(edit input: Cursor, rule_count: u32) -> u32 {
-  claim if succeeds { result < rule_count }
-
-  number = input.bytes(number_width(rule_count)).load_le64_padded()
-  if number >= rule_count { fail BadFile.damaged }
-  u32(number)
 }
