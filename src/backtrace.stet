@@ -69,6 +69,9 @@ pub fn walk(packed: Table, crash: Dump) -> Backtrace fails WrongTable {
     result.stop == :unknown(reason)
   }
 
+  claim never panics
+  claim terminates
+
   if packed.program != crash.program { fail WrongTable {} }
 
   var current = crashed_call(crash), calls: List<Activation> = [current], stackless = 0
@@ -82,6 +85,9 @@ pub fn walk(packed: Table, crash: Dump) -> Backtrace fails WrongTable {
     invariant every depth in calls.size - 1 - stackless..calls.size - 1 {
       is_stackless(packed, crash, calls[depth])
     }
+
+    // Each step either goes up the stack, or is one more frame that doesn't.
+    decreases (u32.max_value() - current.sp, kept_count - stackless)
 
     found = find_caller(packed, crash, current) catch stop { return Backtrace { calls, stop } }
     caller = found else return Backtrace { calls, stop: none }

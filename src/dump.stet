@@ -39,6 +39,9 @@ pub fn Dump.to_file(self) -> List<u8> {
 }
 
 pub fn from_file(file: [u8]) -> Dump {
+  claim never panics
+  claim terminates
+
   envelope.open(:dump, file, (edit input) => {
     id = ProgramId(input.le64())
     cause = Cause.all.get(input.u8()) else fail BadFile.damaged

@@ -13,6 +13,13 @@ pub type Program {
   pub readonly entry: Position,
   pub readonly code: List<Instruction>,
 } where entry < code.size <= machine.max_instructions
+  claim stays_inside(@code)
+
+spec fn stays_inside(code: [Instruction]) -> Bool {
+  every instruction in code {
+    if instruction.target() is some(target) { target < code.size }
+  }
+}
 
 pub fn Program.size(self) -> CodeSize { @code.size }
 
@@ -24,6 +31,9 @@ pub fn to_file(entry: Position, words: [u32]) -> List<u8> {
 }
 
 pub fn from_file(file: [u8]) -> Program {
+  claim never panics
+  claim terminates
+
   envelope.open(:program, file, (edit input) => {
     entry = input.le32()
     size = input.le32()
@@ -37,6 +47,7 @@ pub fn from_file(file: [u8]) -> Program {
 // Marks the instructions that lead outside the code as illegal, so every target that's left is one.
 fn decode_all(words: [u32]) -> List<Instruction> {
   require words.size <= machine.max_instructions
+  claim result.size == words.size and stays_inside(result)
 
   var code = List.filled(words.size, Instruction.halt), jumps_ahead = 0
   for at, word in reverse words {
