@@ -38,6 +38,8 @@ pub Copies is Facts {
       and (@is_outermost or not other.is_outermost)
   }
 
+  spec fn strength(self) -> Int { @holders.sum() + @saves.size + Int(@is_outermost) }
+
   fn merge(edit self, other: Copies) -> Bool {
     // Where two paths meet, a register or a word has a copy just if it has that copy on both.
     claim every kept in 0..kept_count {

@@ -33,6 +33,7 @@ pub fn derive(program: Program) -> Derived {
   claim result.program == program.id and result.rule_numbers.size == program.code.size
   claim result.is_tidy()
   claim every call in result.calls { program.code[call] is :call(_) | :call_register(_) }
+  claim terminates
 
   paths = Flow(program)
   layouts = layout.find(program, paths)

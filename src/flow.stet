@@ -11,11 +11,14 @@ pub trait Facts {
   spec implies(self, other: Self) -> Bool
     claim if identical(self, other) { result }
 
-  // Keeps only what's true on the other path too, and returns whether that changed anything. Facts
-  // may only get weaker, and only so many times, or `solve` wouldn't end.
+  // At least the number of times that they can still get weaker, which is why `solve` ends.
+  spec strength(self) -> Int
+    claim result >= 0
+
+  // Keeps only what's true on the other path too, and returns whether that changed anything.
   merge(edit self, other: Self) -> Bool
     claim (old self).implies(self) and other.implies(self)
-    claim result or identical(self, old self)
+    claim if result { @strength() < (old self).strength() } else { identical(self, old self) }
     claim every earlier: Self {
       if earlier.implies(old self) { earlier.implies(self) }
     }
@@ -90,6 +93,7 @@ pub fn Flow.solve<F: Facts + Copy + Owned>(
     invariant @is_covered(work.facts, @program.entry, at_start)
     invariant @follows_runs(used, step, -1), @reaches_heads(used, work.facts, at_call, step, -1)
     invariant @is_current(used, work, -1)
+    decreases (work.unreached(), work.strength(), work.queue.size)
 
     @follow_run(head, edit work, edit used, at_call, step)
   }
@@ -123,6 +127,8 @@ fn Flow.follow_run<F: Facts + Copy + Owned>(
     invariant @follows_runs(used, step, at), @reaches_heads(used, work.facts, at_call, step, at)
     invariant @is_current(used, work, -1)
     invariant at < used.size and identical(used[at], facts)
+
+    decreases @program.code.size - at
 
     spec before = facts
     step(at, edit facts)
@@ -242,6 +248,7 @@ fn Worklist.reach<F: Facts + Copy + Owned>(edit self, head: u32, arriving: F) {
 fn Worklist.next(edit self) -> u32? {
   proved require @is_sound()
   claim @is_sound() and identical(@facts, old @facts)
+  claim if result is not none { @queue.size < old @queue.size }
   claim every head in 0..@is_queued.size {
     @is_queued[head] == (old @is_queued[head] and result != head)
   }
@@ -320,6 +327,8 @@ fn search_back(
         found[source] or pending.has(u32(source))
       }
     }
+
+    decreases (found.count(is_found => not is_found), pending.size)
 
     if found[at] { continue }
 
@@ -413,6 +422,8 @@ fn Sources.list(self, target: Position, edit output: List<Position>) {
     invariant every i, done in @links {
       if done.target == target and (link == end_of_links or i > link) { output.has(done.source) }
     }
+
+    decreases if link == end_of_links { 0 } else { link + 1 }
 
     output.push(@links[link].source)
     link = @links[link].next

@@ -1,10 +1,12 @@
 import ./samples { build }
 
 // The fewest instructions that can have run since the function was entered.
-type Distance { steps: Int }
+type Distance { steps: Size }
 
 Distance is Facts {
   spec fn implies(self, other: Distance) -> Bool { other.steps <= @steps }
+
+  spec fn strength(self) -> Int { @steps }
 
   fn merge(edit self, other: Distance) -> Bool {
     replace(edit @steps, min(@steps, other.steps)) != @steps

@@ -74,6 +74,7 @@ spec fn Worklist.is_sound(self) -> Bool {
 // Each head still allows all that it did, and is queued if it was or if its facts have changed.
 spec fn Worklist.grew_from<F: Facts>(self, earlier: Worklist<F>) -> Bool {
   @is_sound()
+    and (identical(self, earlier) or @is_nearer_end(earlier))
     and @facts.size == earlier.facts.size
     and earlier.is_queued.size == @facts.size
     and every head in 0..@facts.size {
@@ -83,6 +84,19 @@ spec fn Worklist.grew_from<F: Facts>(self, earlier: Worklist<F>) -> Bool {
           if allows(earlier.facts[head], arriving) { allows(@facts[head], arriving) }
         }
     }
+}
+
+spec fn Worklist.is_nearer_end<F: Facts>(self, earlier: Worklist<F>) -> Bool {
+  @unreached() < earlier.unreached()
+    or (@unreached() == earlier.unreached() and @strength() < earlier.strength())
+}
+
+spec fn Worklist.unreached(self) -> Int { @facts.count(facts => facts is none) }
+
+spec fn Worklist.strength<F: Facts>(self) -> Int {
+  claim result >= 0
+
+  @facts.sum(facts => if facts is some(known) { known.strength() } else { 0 })
 }
 
 // Whether the instruction names the target, or has it as a case.

@@ -91,6 +91,8 @@ Values is Facts {
     }
   }
 
+  spec fn strength(self) -> Int { @registers.count(value => value is not :disputed) }
+
   fn merge(edit self, other: Values) -> Bool {
     // Where two paths meet, the frame is found just if they agree on some register's place in it.
     claim (@anchor() is :found(_)) == any i in 0..machine.register_count {
