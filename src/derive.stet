@@ -33,6 +33,7 @@ pub fn derive(program: Program) -> Derived {
   claim result.program == program.id and result.rule_numbers.size == program.code.size
   claim result.is_tidy()
   claim every call in result.calls { program.code[call] is :call(_) | :call_register(_) }
+  claim never panics
   claim terminates
 
   paths = Flow(program)
@@ -47,6 +48,9 @@ pub fn derive(program: Program) -> Derived {
     (at, edit facts) => facts.step(program.code[at], layouts[at]),
     (at, facts) => {
       invariant positions.is_ascending(calls), every call in calls { call < at }
+      invariant number < numbers.size <= at + 1, every _, known in numbers { known < numbers.size }
+      invariant rule_numbers.size == program.code.size,
+        every known in rule_numbers { known < numbers.size }
 
       found = facts.rule(layouts[at])
       if found != previous {

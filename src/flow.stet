@@ -34,6 +34,7 @@ pub type Flow {
 }
   claim @head_numbers.size == @program.code.size and @reaches_return.size == @program.code.size
   claim finds_every_return(@program.code, @reaches_return)
+  claim @head_numbers[@program.entry] != not_a_head
   claim @heads.size <= @program.code.size
   claim every number, at in @heads { at < @head_numbers.size and @head_numbers[at] == number }
   claim every at, number in @head_numbers {
@@ -51,7 +52,8 @@ pub fn Flow.new(program: Program) -> Flow {
   var is_head = List.filled(program.size(), false)
   is_head[program.entry] = true
   for at, instruction in program.code {
-    invariant is_head.size == program.code.size and every target in 0..is_head.size {
+    invariant is_head.size == program.code.size and is_head[program.entry]
+    invariant every target in 0..is_head.size {
       every source in 0..at {
         if leaps_to(program.code[source], source, target) { is_head[target] }
       }
@@ -63,6 +65,10 @@ pub fn Flow.new(program: Program) -> Flow {
 
   var heads = List<Position>(), head_numbers = List.filled(program.size(), not_a_head)
   for at in 0..program.size() {
+    invariant every earlier in 0..at {
+      if is_head[earlier] { head_numbers[earlier] != not_a_head }
+    }
+
     if is_head[at] {
       head_numbers[at] = u32(heads.size)
       heads.push(u32(at))
@@ -114,7 +120,7 @@ fn Flow.follow_run<F: Facts + Copy + Owned>(
 ) {
   proved require work.facts.size == @heads.size and work.is_sound()
   proved require @follows_runs(used, step, -1), @reaches_heads(used, work.facts, at_call, step, -1)
-  proved require @is_current(used, work, head)
+  proved require @is_current(used, work, head), head < @heads.size and work.facts[head] is not none
   claim work.grew_from(old work)
   claim @follows_runs(used, step, -1), @reaches_heads(used, work.facts, at_call, step, -1)
   claim @is_current(used, work, -1)
@@ -150,6 +156,7 @@ inline fn Flow.pass_on<F: Facts + Copy + Owned>(
   edit work: Worklist<F>,
 ) {
   proved require work.facts.size == @heads.size and work.is_sound()
+  proved require at < @program.code.size
   claim work.grew_from(old work)
   claim @has_passed_on(work.facts, at, after, at_call)
 
@@ -232,7 +239,7 @@ fn Worklist.new<F: Copy + Owned>(size: Size) -> Worklist<F> {
 }
 
 fn Worklist.reach<F: Facts + Copy + Owned>(edit self, head: u32, arriving: F) {
-  proved require @is_sound()
+  proved require @is_sound() and head < @facts.size
   claim @grew_from(old self)
   claim head < @facts.size and @facts[head] is some(kept) and arriving.implies(kept)
 
@@ -248,7 +255,10 @@ fn Worklist.reach<F: Facts + Copy + Owned>(edit self, head: u32, arriving: F) {
 fn Worklist.next(edit self) -> u32? {
   proved require @is_sound()
   claim @is_sound() and identical(@facts, old @facts)
-  claim if result is not none { @queue.size < old @queue.size }
+  claim if result is some(head) {
+    head < @facts.size and @facts[head] is not none and @queue.size < old @queue.size
+  }
+
   claim every head in 0..@is_queued.size {
     @is_queued[head] == (old @is_queued[head] and result != head)
   }
@@ -278,6 +288,8 @@ inline fn for_each_jump(program: Program, at: Position, visit: fn(Position)) {
 
 // For each instruction, whether some path from it gets to one of the ends, in its own function.
 pub fn Flow.leading_to(self, ends: [Position]) -> List<Bool> {
+  proved require every end in ends { end < @program.code.size }
+
   search_back(@program, ends, (callee, _) => @reaches_return[callee])
 }
 
@@ -303,6 +315,7 @@ fn search_back(
   ends: [Position],
   may_return: fn(Position, [Bool]) -> Bool,
 ) -> List<Bool> {
+  proved require every end in ends { end < program.code.size }
   claim result.size == program.code.size
   claim every end in ends {
     if program.code.get(end) == :ret { result[end] }
@@ -317,7 +330,7 @@ fn search_back(
   // Something that each pending instruction leads to has been found.
   var found = List.filled(program.size(), false), pending = copy ends
   while pending.pop() is some(at) {
-    invariant found.size == program.code.size
+    invariant found.size == program.code.size, every source in pending { source < found.size }
     invariant every end in ends {
       if program.code.get(end) == :ret { found[end] or pending.has(end) }
     }
@@ -350,7 +363,10 @@ fn search_back(
 type Sources { first: List<u32>, links: List<Link> }
   // Each list has all of its target's links, from the latest back.
   claim every i, link in @links {
-    link.target < @first.size and @first[link.target] != end_of_links and i <= @first[link.target]
+    link.source < @first.size
+      and link.target < @first.size
+      and @first[link.target] != end_of_links
+      and i <= @first[link.target]
   }
   claim every target, first in @first {
     first == end_of_links or (first < @links.size and @links[first].target == target)
@@ -371,6 +387,8 @@ spec fn Sources.has(self, source: Int, target: Int) -> Bool {
 }
 
 fn Sources.new(program: Program) -> Sources {
+  claim result.first.size == program.code.size
+  claim never panics
   claim every source, instruction in program.code {
     every target in 0..program.code.size {
       if leaps_to(instruction, source, target) and instruction is not :function_address(_, _) {
@@ -380,7 +398,12 @@ fn Sources.new(program: Program) -> Sources {
   }
 
   var sources = Sources { first: List.filled(program.size(), end_of_links), links: [] }
+  spec var cases_end = 0
   for at, instruction in program.code {
+    // No two switches share a case, so there are at most two links for each instruction.
+    invariant sources.first.size == program.code.size
+    invariant sources.links.size <= at + cases_end and cases_end <= program.code.size
+    invariant every case in at..cases_end { program.code[case] is :jump(_) }
     invariant every source in 0..at {
       every target in 0..program.code.size {
         if leaps_to(program.code[source], source, target)
@@ -392,6 +415,7 @@ fn Sources.new(program: Program) -> Sources {
 
     for_each_jump(program, u32(at), target => sources.add(u32(at), target))
     if instruction is :call(callee) { sources.add(u32(at), callee) }
+    spec cases_end = if instruction is :switch(_, count) { at + 1 + count } else { cases_end }
   }
 
   sources
@@ -399,6 +423,8 @@ fn Sources.new(program: Program) -> Sources {
 
 fn Sources.add(edit self, source: Position, target: Position) {
   require @links.size < end_of_links
+  proved require source < @first.size
+  claim @first.size == old @first.size and @links.size == old @links.size + 1
   claim @has(source, target)
   claim every earlier: Int {
     every other: Int {
@@ -411,6 +437,7 @@ fn Sources.add(edit self, source: Position, target: Position) {
 }
 
 fn Sources.list(self, target: Position, edit output: List<Position>) {
+  claim every source in output { source < @first.size or (old output).has(source) }
   claim every source: Position {
     if (old output).has(source) or @has(source, target) { output.has(source) }
   }

@@ -66,9 +66,11 @@ spec fn Flow.is_current<F>(self, used: [F?], work: Worklist<F>, busy: Int) -> Bo
 }
 
 spec fn Worklist.is_sound(self) -> Bool {
-  @is_queued.size == @facts.size and every head in 0..@is_queued.size {
-    if @is_queued[head] { @queue.items().has(u32(head)) }
-  }
+  @is_queued.size == @facts.size
+    and (every head in @queue.items() { head < @facts.size and @facts[head] is not none })
+    and every head in 0..@is_queued.size {
+      if @is_queued[head] { @queue.items().has(u32(head)) }
+    }
 }
 
 // Each head still allows all that it did, and is queued if it was or if its facts have changed.

@@ -72,3 +72,7 @@ pub fn stepped<F: Copy + Owned>(before: F, at: Position, step: fn(Position, edit
   step(at, edit after)
   after
 }
+
+pub spec fn Flow.is_for(self, program: Program) -> Bool {
+  @program.code == program.code and @program.entry == program.entry
+}

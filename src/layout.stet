@@ -16,6 +16,9 @@ pub data Layout {
 pub type Anchor = found(Base) | missing(Reason)
 
 pub fn find(program: Program, paths: Flow) -> List<Layout> {
+  proved require paths.is_for(program)
+  claim result.size == program.code.size
+
   layouts = solve(program, paths, _ => false)
   var unbalanced = List<Position>()
   for at, instruction in program.code {
@@ -38,6 +41,9 @@ pub fn find(program: Program, paths: Flow) -> List<Layout> {
 }
 
 fn solve(program: Program, paths: Flow, loses_sp: fn(Instruction) -> Bool) -> List<Layout> {
+  proved require paths.is_for(program)
+  claim result.size == program.code.size
+
   unreached = Layout { anchor: :missing(:unreached), accessed: none, sp_after: none }
   var layouts = List.filled(program.size(), unreached)
   _ = paths.solve(

@@ -20,6 +20,9 @@ pub fn PositionSet.new(members: [Position], code_size: CodeSize) -> PositionSet 
   claim result.represents(members, code_size) and result.is_valid(code_size)
   claim result.count() == members.size and result.has_first() == (members.first() == 0)
 
+  claim never panics
+
+  proof if members.size > 0 { members_go_up(members, members.size - 1) }
   page_starts = List.filled_by(code_size.ceil_div(page_size) + 1, page => {
     u32(members.partition_point(member => member < page * page_size))
   })
@@ -56,6 +59,13 @@ pub spec fn is_ascending(members: [Position]) -> Bool {
   every j in 0..members.size {
     every i in 0..j { members[i] < members[j] }
   }
+}
+
+proof fn members_go_up(members: [Position], i: Int) {
+  require is_ascending(members), 0 <= i < members.size
+  claim members[i] >= i
+
+  if i > 0 { members_go_up(members, i - 1) }
 }
 
 // Whether the first `count` members are the ones that come before the limit.

@@ -13,7 +13,16 @@ pub type Program {
   pub readonly entry: Position,
   pub readonly code: List<Instruction>,
 } where entry < code.size <= machine.max_instructions
-  claim stays_inside(@code)
+  claim stays_inside(@code) and has_cases(@code)
+
+// Each `switch` is followed by its jumps.
+spec fn has_cases(code: [Instruction]) -> Bool {
+  every at, instruction in code {
+    if instruction is :switch(_, count) {
+      at + count < code.size and every case in at + 1..=at + count { code[case] is :jump(_) }
+    }
+  }
+}
 
 spec fn stays_inside(code: [Instruction]) -> Bool {
   every instruction in code {
@@ -47,10 +56,14 @@ pub fn from_file(file: [u8]) -> Program {
 // Marks the instructions that lead outside the code as illegal, so every target that's left is one.
 fn decode_all(words: [u32]) -> List<Instruction> {
   require words.size <= machine.max_instructions
-  claim result.size == words.size and stays_inside(result)
+  claim result.size == words.size and stays_inside(result) and has_cases(result)
 
   var code = List.filled(words.size, Instruction.halt), jumps_ahead = 0
   for at, word in reverse words {
+    invariant code.size == words.size and 0 <= jumps_ahead <= code.size - at
+    invariant every earlier in 0..at { code[earlier] is :halt }
+    invariant has_cases(code), every case in at..at + jumps_ahead { code[case] is :jump(_) }
+
     instruction = machine.decode(word, u32(at))
     leads_outside = instruction.target() is some(target) and target >= words.size
     lacks_cases = instruction is :switch(_, count) and count > jumps_ahead

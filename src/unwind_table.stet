@@ -40,6 +40,9 @@ pub fn pack(derived: Derived) -> Table {
     if at < result.code_size { result.is_call(at) == derived.calls.has(at) }
   }
 
+  claim never panics
+  claim terminates
+
   var starts = List<Position>(), row_rules = List<u32>()
   for at, number in derived.rule_numbers {
     // The rows so far are in order, which the next line needs.
