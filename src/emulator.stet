@@ -2,6 +2,7 @@
 import ./dump { Cause, Dump }
 import ./machine { Condition, Immediate, Operation, Position, Register }
 import ./program { Program }
+import ./semantics { State }
 
 pub type Emulator {
   program: read Program,
@@ -46,6 +47,12 @@ pub fn Emulator.dump(self, cause: Cause) -> Dump {
 
 // Runs one instruction. If it fails, it has changed nothing.
 pub fn Emulator.step(edit self) fails Stop {
+  claim if succeeds
+      and machine.position_of(old @pc, @program.size()) is some(at)
+      and not @program.code[at].is_call() {
+    semantics.runs(@program.code[at], (old self).state(), @state())
+  }
+
   at = @position(@pc)
   var next = Int(at) + 1
   match @program.code[at] {
@@ -81,6 +88,8 @@ pub fn Emulator.step(edit self) fails Stop {
   if @program.code[at].is_call() { @set(:lr, @pc + 4) }
   @pc = machine.address_of(next)
 }
+
+spec fn Emulator.state(self) -> State { State { registers: @registers, stack: @stack } }
 
 pub fn Emulator.get(self, register: Register) -> u32 { @registers[Int(register)] }
 fn Emulator.set(edit self, register: Register, word: u32) { @registers[Int(register)] = word }

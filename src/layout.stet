@@ -5,6 +5,7 @@ import ./flow { Facts, Flow }
 import ./machine { Instruction, Operation, Position, Register }
 import ./program { Program }
 import ./rule { Base, Reason }
+import ./semantics { State, Step }
 
 // What one instruction knows about its frame. Offsets are from the frame's base.
 pub data Layout {
@@ -14,6 +15,17 @@ pub data Layout {
 }
 
 pub type Anchor = found(Base) | missing(Reason)
+
+// Whether the layout is right about this run of the instruction.
+pub spec fn Layout.is_true(self, instruction: Instruction, run: Step) -> Bool {
+  (if @anchor is :found(base) {
+    run.before.get(base.register) +% u32.wrap(base.offset) == run.entry.get(:sp)
+  })
+    and (if @accessed is some(offset) {
+      semantics.accessed_address(instruction, run.before) == run.entry.base_plus(offset)
+    })
+    and (if @sp_after is some(offset) { run.after.get(:sp) == run.entry.base_plus(offset) })
+}
 
 pub fn find(program: Program, paths: Flow) -> List<Layout> {
   proved require paths.is_for(program)
@@ -71,6 +83,18 @@ fn Value.offset(self) -> i32? {
 }
 
 fn compute(operation: Operation, left: Value, right: Value) -> Value {
+  claim every entry: State {
+    every words: (u32, u32, u32) {
+      (b, c, word) = words
+      if left.describes(b, entry)
+          and right.describes(c, entry)
+          and semantics.computes(operation, b, c, word) {
+        result.describes(word, entry)
+      }
+    }
+  }
+
+  proof if (left, right) is (:constant(a), :constant(b)) { products_wrap_alike(a, b) }
   match (operation, left, right) {
     (_, :disputed, _) | (_, _, :disputed) => :disputed
     (:add, :frame(a), :constant(b)) | (:add, :constant(a), :frame(b)) => :frame(a +% b)
@@ -82,9 +106,28 @@ fn compute(operation: Operation, left: Value, right: Value) -> Value {
   }
 }
 
+proof fn products_wrap_alike(a: i32, b: i32) {
+  claim u32.wrap(a *% b) == u32.wrap(a) *% u32.wrap(b)
+}
+
 type Values { registers: [Value; machine.register_count] }
 
+// Whether they're true of the registers, in a function that was entered in that state.
+spec fn Values.describes(self, state: State, entry: State) -> Bool {
+  every register: Register { @get(register).describes(state.get(register), entry) }
+}
+
+spec fn Value.describes(self, word: u32, entry: State) -> Bool {
+  match self {
+    :frame(offset) => word == entry.base_plus(offset)
+    :constant(number) => word == u32.wrap(number)
+    :untracked | :disputed => true
+  }
+}
+
 fn Values.on_entry() -> Values {
+  claim every state: State { result.describes(state, state) }
+
   var values = Values { registers: [Value.untracked; machine.register_count] }
   values.set(:sp, :frame(0))
   values
@@ -113,6 +156,13 @@ Values is Facts {
       if old @registers[i] == other.registers[i] { @registers[i] == other.registers[i] }
     }
 
+    // What's kept is true whichever path was taken.
+    claim every run: Step {
+      if (old self).describes(run.before, run.entry) or other.describes(run.before, run.entry) {
+        @describes(run.before, run.entry)
+      }
+    }
+
     var changed = false
     for i in 0..machine.register_count {
       if @registers[i] != other.registers[i] and @registers[i] is not :disputed {
@@ -138,6 +188,14 @@ fn Values.plus(self, register: Register, n: i32) -> Value {
 }
 
 fn Values.step(edit self, instruction: Instruction) {
+  // If they were true before the instruction, they're true after it.
+  claim every run: Step {
+    if (old self).describes(run.before, run.entry)
+        and semantics.runs(instruction, run.before, run.after) {
+      @describes(run.after, run.entry)
+    }
+  }
+
   match instruction {
     :set(a, n) => @set(a, :constant(n))
     :add_immediate(a, b, n) => @set(a, @plus(b, n))
@@ -157,6 +215,13 @@ fn Values.step(edit self, instruction: Instruction) {
 }
 
 fn Values.layout(self, instruction: Instruction) -> Layout {
+  claim result.anchor == @anchor()
+  claim every run: Step {
+    if @describes(run.before, run.entry) and semantics.runs(instruction, run.before, run.after) {
+      result.is_true(instruction, run)
+    }
+  }
+
   accessed = match instruction {
     :load(_, b, n) | :store(_, b, n) => @plus(b, n).offset()
     :push(_) => @plus(:sp, -4).offset()
