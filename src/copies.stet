@@ -4,6 +4,7 @@ import ./flow { Facts }
 import ./layout { Layout }
 import ./machine { Instruction, Register }
 import ./rule { Frame, Place, Rule, kept_count, kept_registers, return_address }
+import ./semantics { State, Step }
 
 // An index into kept_registers.
 type Kept = u8 where it < kept_count
@@ -23,7 +24,40 @@ pub type Copies {
   is_outermost: Bool,
 }
 
+spec fn Copies.is_in_order(self) -> Bool {
+  every j in 0..@saves.size {
+    every i in 0..j { @saves[i].offset > @saves[j].offset }
+  }
+}
+
+// Whether each register and word that's listed really has what it's said to.
+spec fn Copies.describes(self, state: State, entry: State) -> Bool {
+  (every kept in 0..kept_count {
+    every register: Register {
+      if @holds(kept, register) { state.get(register) == entry.get(kept_registers[kept]) }
+    }
+  })
+    and every save in @saves {
+      state.word(entry.base_plus(save.offset)) == entry.get(kept_registers[save.kept])
+    }
+}
+
+// The calling convention: no saved word is overwritten by a callee, or through an address that
+// isn't at a fixed distance from the frame.
+spec fn Copies.are_respected(self, instruction: Instruction, layout: Layout, run: Step) -> Bool {
+  if instruction is :call(_) | :call_register(_) | :store(_, _, _) | :push(_)
+      and layout.accessed is none {
+    every save in @saves {
+      address = run.entry.base_plus(save.offset)
+      run.after.word(address) == run.before.word(address)
+    }
+  }
+}
+
 pub fn Copies.on_entry(is_outermost: Bool) -> Copies {
+  claim every state: State { result.describes(state, state) }
+  claim result.is_in_order()
+
   var holders = [Registers(0); kept_count]
   for kept, register in kept_registers { holders[kept] = bit(register) }
   Copies { holders, saves: [], is_outermost }
@@ -55,6 +89,7 @@ pub Copies is Facts {
     // Code that's also reached from a call is never taken for the end of the chain.
     claim @is_outermost == (old @is_outermost and other.is_outermost)
     claim result == (self != old self)
+    claim if (old self).is_in_order() { @is_in_order() }
 
     (holders, save_count, was_outermost) = (@holders, @saves.size, @is_outermost)
     for kept in 0..kept_count { @holders[kept] &= other.holders[kept] }
@@ -69,6 +104,23 @@ spec fn Copies.holds(self, kept: Int, register: Register) -> Bool {
 }
 
 pub fn Copies.step(edit self, instruction: Instruction, layout: Layout) {
+  // If they were true before the instruction, they're true after it.
+  claim every run: Step {
+    if (old self).describes(run.before, run.entry)
+        and semantics.runs(instruction, run.before, run.after)
+        and layout.is_true(instruction, run)
+        and (old self).are_respected(instruction, layout, run) {
+      @describes(run.after, run.entry)
+    }
+  }
+
+  // No word is remembered below sp, where it may be overwritten.
+  claim if (old self).is_in_order() {
+    @is_in_order() and every save in @saves {
+      if layout.sp_after is some(sp) { save.offset >= sp }
+    }
+  }
+
   match instruction {
     :add_immediate(a, b, 0) => @put(a, @kept_in(b))
     :set(a, _) | :add_immediate(a, _, _) | :compute(_, a, _, _) | :function_address(a, _) =>
@@ -83,9 +135,7 @@ pub fn Copies.step(edit self, instruction: Instruction, layout: Layout) {
       @put(:sp, none)
       @put(a, @kept_at(layout.accessed))
     }
-    :call(_) | :call_register(_) => for register in machine.volatile_registers {
-      @put(register, none)
-    }
+    :call(_) | :call_register(_) => @forget_scratch()
     :jump(_) | :switch(_, _) | :branch(_, _, _, _) | :ret | :halt | :trap | :illegal(_) => {}
   }
 
@@ -95,21 +145,50 @@ pub fn Copies.step(edit self, instruction: Instruction, layout: Layout) {
   }
 }
 
+fn Copies.forget_scratch(edit self) {
+  claim every kept in 0..kept_count {
+    every register: Register {
+      @holds(kept, register)
+        == ((old self).holds(kept, register) and semantics.is_preserved(register))
+    }
+  }
+
+  for register in machine.volatile_registers { @put(register, none) }
+}
+
 fn Copies.kept_in(self, register: Register) -> Kept? {
+  claim if result is some(kept) { @holds(kept, register) }
+
   u8(try @holders.find_where(holders => holders & bit(register) != 0))
 }
 
 fn Copies.kept_at(self, accessed: i32?) -> Kept? {
+  claim if result is some(kept) {
+    accessed is some(offset) and @saves.has(Save { kept, offset })
+  }
+
   offset = try accessed
   @saves.first_where(save => save.offset == offset)?.kept
 }
 
 fn Copies.put(edit self, register: Register, value: Kept?) {
+  claim every kept in 0..kept_count {
+    every other: Register {
+      @holds(kept, other)
+        == if other == register { value == kept } else { (old self).holds(kept, other) }
+    }
+  }
+
   for edit holders in @holders { holders &= ~bit(register) }
   if value is some(kept) { @holders[kept] |= bit(register) }
 }
 
 fn Copies.store(edit self, accessed: i32?, value: Kept?) {
+  claim if (old self).is_in_order() { @is_in_order() }
+  claim every save in @saves {
+    if accessed == save.offset { value == save.kept } else { (old @saves).has(save) }
+  }
+
   // By the calling convention, a store through a computed address doesn't land on a saved word.
   offset = accessed else return
   @saves.retain(save => save.offset != offset)
@@ -117,13 +196,38 @@ fn Copies.store(edit self, accessed: i32?, value: Kept?) {
   // Words from the base up belong to the caller.
   kept = value else return
   if offset < 0 and @saves.count(save => save.kept == kept) < max_saves_each {
-    @saves.insert(@saves.count(save => save.offset > offset), Save { kept, offset })
+    @saves.insert(@saves.partition_point(save => save.offset > offset), Save { kept, offset })
   }
 }
 
 pub fn Copies.rule(self, layout: Layout) -> Rule {
   claim if layout.anchor is :missing(reason) { result == :unknown(reason) }
   claim if result is :known(frame) { layout.anchor == :found(frame.base) }
+
+  // Each place in the rule really has its register's value from the function's entry.
+  claim every run: Step {
+    if result is :known(frame) and @describes(run.before, run.entry) {
+      every kept in 0..kept_count {
+        wanted = run.entry.get(kept_registers[kept])
+        match frame.places[kept] {
+          :in_register(register) => run.before.get(register) == wanted
+          :on_stack(offset) => run.before.word(run.entry.base_plus(offset)) == wanted
+          :lost => kept != return_address
+        }
+      }
+    }
+  }
+
+  // An instruction that has a base is only unknown if the return address has no place.
+  claim if layout.anchor is :found(base) {
+    if @is_outermost {
+      result == :outermost(base)
+    } else if @holders[return_address] == 0 and @saves.all(save => save.kept != return_address) {
+      result == :unknown(:return_lost)
+    } else {
+      result is :known(_)
+    }
+  }
 
   base = match layout.anchor {
     :found(base) => base
@@ -135,14 +239,33 @@ pub fn Copies.rule(self, layout: Layout) -> Rule {
   // The stack comes first, since a word there outlasts calls and gives the longest rows.
   var places = [Place.lost; kept_count]
   for kept in 0..kept_count { places[kept] = best_register(kept, @holders[kept]) }
-  for save in reverse @saves { places[save.kept] = :on_stack(save.offset) }
+  for save in reverse @saves {
+    invariant every kept in 0..kept_count { @lists(kept, places[kept]) }
+
+    places[save.kept] = :on_stack(save.offset)
+  }
+
   if places[return_address] is :lost { return :unknown(:return_lost) }
   :known(Frame { base, places })
+}
+
+spec fn Copies.lists(self, kept: Int, place: Place) -> Bool {
+  match place {
+    :in_register(register) => @holds(kept, register)
+    :on_stack(offset) => any save in @saves { save.kept == kept and save.offset == offset }
+    :lost => true
+  }
 }
 
 // A call's rule is also used while its callee runs, so a register that outlasts the call is best.
 // Those have the highest numbers.
 fn best_register(kept: Int, holders: Registers) -> Place {
+  claim if holders == 0 {
+    result is :lost
+  } else {
+    result is :in_register(register) and (holders >> Int(register)) & 1 == 1
+  }
+
   own = kept_registers[kept]
   if kept != return_address and holders & bit(own) != 0 { return :in_register(own) }
   if holders == 0 { :lost } else { :in_register(Register.all[holders.bit_width() - 1]) }

@@ -53,7 +53,7 @@ spec fn changes_registers(instruction: Instruction, before: State, after: State)
   }
 }
 
-spec fn is_preserved(register: Register) -> Bool {
+pub spec fn is_preserved(register: Register) -> Bool {
   register is :s0 | :s1 | :s2 | :s3 | :s4 | :fp | :sp
 }
 
