@@ -77,10 +77,13 @@ pub fn walk(packed: Table, crash: Dump) -> Backtrace fails WrongTable {
   var current = crashed_call(crash), calls: List<Activation> = [current], stackless = 0
   loop {
     invariant calls.size > 0 and is_crash(calls[0], crash) and calls[calls.size - 1] == current
+
+    // Each frame so far is the caller of the one before it.
     invariant every depth in 1..calls.size {
       is_caller(packed, crash, calls[depth - 1], calls[depth])
     }
 
+    // `stackless` counts the frames just before the current one that saved nothing on the stack.
     invariant 0 <= stackless < calls.size, stackless <= kept_count
     invariant every depth in calls.size - 1 - stackless..calls.size - 1 {
       is_stackless(packed, crash, calls[depth])

@@ -404,14 +404,6 @@ fn Sources.new(program: Program) -> Sources {
     invariant sources.first.size == program.code.size
     invariant sources.links.size <= at + cases_end and cases_end <= program.code.size
     invariant every case in at..cases_end { program.code[case] is :jump(_) }
-    invariant every source in 0..at {
-      every target in 0..program.code.size {
-        if leaps_to(program.code[source], source, target)
-            and program.code[source] is not :function_address(_, _) {
-          sources.has(source, target)
-        }
-      }
-    }
 
     for_each_jump(program, u32(at), target => sources.add(u32(at), target))
     if instruction is :call(callee) { sources.add(u32(at), callee) }
@@ -445,7 +437,6 @@ fn Sources.list(self, target: Position, edit output: List<Position>) {
   var link = @first[target]
   while link != end_of_links {
     invariant link == end_of_links or (link < @links.size and @links[link].target == target)
-    invariant every source in old output { output.has(source) }
     invariant every i, done in @links {
       if done.target == target and (link == end_of_links or i > link) { output.has(done.source) }
     }

@@ -94,7 +94,6 @@ fn compute(operation: Operation, left: Value, right: Value) -> Value {
     }
   }
 
-  proof if (left, right) is (:constant(a), :constant(b)) { products_wrap_alike(a, b) }
   match (operation, left, right) {
     (_, :disputed, _) | (_, _, :disputed) => :disputed
     (:add, :frame(a), :constant(b)) | (:add, :constant(a), :frame(b)) => :frame(a +% b)
@@ -104,10 +103,6 @@ fn compute(operation: Operation, left: Value, right: Value) -> Value {
     (:multiply, :constant(a), :constant(b)) => :constant(a *% b)
     else => :untracked
   }
-}
-
-proof fn products_wrap_alike(a: i32, b: i32) {
-  claim u32.wrap(a *% b) == u32.wrap(a) *% u32.wrap(b)
 }
 
 type Values { registers: [Value; machine.register_count] }

@@ -91,11 +91,6 @@ pub proof fn has_exactly(set: PositionSet, members: [Position], code_size: Int, 
   claim set.has(at) == members.has(at)
 }
 
-pub proof fn first_is_had(set: PositionSet, code_size: Int) {
-  require set.is_valid(code_size)
-  claim set.has(0) == set.has_first()
-}
-
 pub fn PositionSet.size(self) -> Size { @places.size }
 
 // How many members are at or before the position.
@@ -122,7 +117,6 @@ pub fn PositionSet.write(self, edit output: List<u8>) {
   claim output == old output + @bytes()
   claim never panics
 
-  proof pages_are_small(self, (@page_starts.size - 1) * page_size)
   for page in 0..@page_starts.size - 1 {
     invariant output == old output + size_bytes(@page_starts, page)
 
@@ -144,8 +138,6 @@ pub fn read_set(edit input: Cursor, code_size: CodeSize) -> PositionSet {
     if written.is_valid(code_size) {
       are_page_starts(written.page_starts, code_size.ceil_div(page_size))
     }
-  } by {
-    if written.is_valid(code_size) { pages_are_small(written, code_size) }
   }
 
   page_starts = read_page_starts(edit input, code_size.ceil_div(page_size))
@@ -198,13 +190,10 @@ fn PositionSet.has_valid_pages(self, code_size: CodeSize) -> Bool {
   claim result == every page in 0..@page_starts.size - 1 { @is_valid_page(page, code_size) }
 
   for page in 0..@page_starts.size - 1 {
-    invariant every earlier in 0..page { @is_valid_page(earlier, code_size) }
-
     (start, end) = (Int(@page_starts[page]), Int(@page_starts[page + 1]))
     for i in start..end {
       if page * page_size + @places[i] >= code_size
           or (i > start and @places[i - 1] >= @places[i]) {
-        prove not @is_valid_page(page, code_size)
         return false
       }
     }
@@ -234,25 +223,4 @@ spec fn are_page_starts(starts: [u32], page_count: Int) -> Bool {
 proof fn sizes_are_prefix(page_starts: [u32], count: Int, more: Int) {
   require 0 <= count <= more
   claim size_bytes(page_starts, count).is_prefix_of(size_bytes(page_starts, more))
-}
-
-// A page's places go up, so there are at most 256 of them, and its size fits in two bytes.
-proof fn pages_are_small(set: PositionSet, code_size: Int) {
-  require set.is_valid(code_size)
-  claim are_page_starts(set.page_starts, set.page_starts.size - 1)
-
-  prove every page in 0..set.page_starts.size - 1 {
-    set.page_starts[page + 1] - set.page_starts[page] <= page_size
-  } by {
-    if set.page_starts[page] < set.page_starts[page + 1] {
-      places_go_up(set, code_size, page, set.page_starts[page + 1] - 1)
-    }
-  }
-}
-
-proof fn places_go_up(set: PositionSet, code_size: Int, page: Int, i: Int) {
-  require set.is_valid_page(page, code_size), set.page_starts[page] <= i < set.page_starts[page + 1]
-  claim set.places[i] >= i - set.page_starts[page]
-
-  if i > set.page_starts[page] { places_go_up(set, code_size, page, i - 1) }
 }

@@ -60,8 +60,6 @@ fn decode_all(words: [u32]) -> List<Instruction> {
 
   var code = List.filled(words.size, Instruction.halt), jumps_ahead = 0
   for at, word in reverse words {
-    invariant code.size == words.size and 0 <= jumps_ahead <= code.size - at
-    invariant every earlier in 0..at { code[earlier] is :halt }
     invariant has_cases(code), every case in at..at + jumps_ahead { code[case] is :jump(_) }
 
     instruction = machine.decode(word, u32(at))

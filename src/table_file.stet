@@ -49,7 +49,6 @@ fn read_table(edit input: Cursor) -> Table {
   rules = read_rules(edit input)
   row_starts = positions.read_set(edit input, code_size)
   if not row_starts.has(0) { fail BadFile.damaged }
-  proof positions.first_is_had(row_starts, code_size)
   calls = positions.read_set(edit input, code_size)
   row_rules = read_row_rules(edit input, row_starts.size(), rules)
   Table { program: id, code_size, rules, row_starts, row_rules, calls }
@@ -94,7 +93,6 @@ fn read_rules(edit input: Cursor) -> List<Rule> {
   count = input.le32()
   var rules = List<Rule>()
   for i in 0..count {
-    invariant rules.size == i
     invariant every written: List<Rule> {
       if written.size <= u32.max_value() and (old input.rest).starts_with(rules_bytes(written)) {
         count == written.size
@@ -135,7 +133,6 @@ fn read_row_rules(edit input: Cursor, row_count: Size, rules: [Rule]) -> List<u3
   var numbers = List<u32>()
   numbers.reserve(row_count)
   for row in 0..row_count {
-    invariant numbers.size == row and are_row_rules(numbers, rules)
     invariant every written: List<u32> {
       if written.size == row_count
           and are_row_rules(written, rules)

@@ -108,6 +108,7 @@ proof fn finds_its_row(packed: Table, starts: [Position], derived: Derived, at: 
   require covers(starts, packed.row_rules, derived.rule_numbers, derived.rule_numbers.size)
   claim packed.lookup(at) == derived.rule_at(at)
 
+  // The row that a lookup finds is the last that starts at or before the instruction.
   positions.counts_exactly(packed.row_starts, starts, derived.rule_numbers.size, at)
 }
 
