@@ -106,15 +106,3 @@ spec fn leaps_to(instruction: Instruction, source: Int, target: Int) -> Bool {
   instruction.target() == target
     or (instruction is :switch(_, count) and source < target <= source + count + 1)
 }
-
-// Whether one step from the source gets to an instruction that a backward search has found.
-spec fn leads_to_found(
-  code: [Instruction],
-  found: [Bool],
-  source: Int,
-  may_return: fn(Position, [Bool]) -> Bool,
-) -> Bool {
-  code.get(source) is some(instruction)
-    and (any target in 0..found.size { found[target] and may_go_to(instruction, source, target) })
-    and (if instruction is :call(callee) { callee < found.size and may_return(callee, found) })
-}
