@@ -3,6 +3,7 @@
 ## Open questions about the spec
 - The spec invents no machine, and doesn't say where its programs and dumps come from. MACHINE.md describes the one that was chosen, and the command also has an assembler and an emulator for it.
 - No study of code alone can tell where a computed pointer leads. The tables take it that code keeps MACHINE.md's calling convention, as a compiler's own tables would.
+- When does a word stop being a saved word? Once `sp` has moved by a varying amount, the code doesn't show which word a `pop` frees. So a word counts as saved until `sp` is known to be above it, and reusing it sooner breaks the convention. After `push lr / push fp / move fp, sp / push s0 / sub sp, sp, r0 / add sp, sp, r0 / pop s0 / push r1`, a backtrace shows r1's value as the caller's s0. The same with `lr` would give a wrong return address. If such code has to be supported, every `push` through such an `sp` has to forget all saved words, and most functions that need a frame register would become unknown, against rule 3.
 
 ## Rules that must always hold
 1. Looking up any instruction in the packed table gives exactly the rule that was derived for it.
@@ -18,6 +19,7 @@
 - An instruction is also unknown if no register is at a fixed distance from the base, or if no one place has the return address on every path. A saved register with no such place is only marked `?`.
 - After a call to a function that's seen to return with `sp` at the wrong offset, `sp` isn't trusted. Any other function is taken to keep the convention, even one with an unknown range.
 - At most four saved copies of one register are remembered at a time.
+- A table's file in which neighboring rows have the same rule is refused as damaged.
 - A backtrace counts as whole only if its last frame's base is the top of the stack.
 - Without `--registers`, more than three frames in a row at one address are folded into one and a count.
 - A command refuses to write over one of its inputs. `run` exits with 0 whether or not the program crashed.

@@ -11,6 +11,7 @@ pub proof fn reads_back(packed: Table) { claim from_file(packed.to_file()) == pa
 pub fn Table.to_file(self) -> List<u8> {
   claim is_file_of(result, self)
   claim never panics
+  claim terminates
 
   var contents = List<u8>()
   contents.put_le64(u64(@program))
