@@ -116,3 +116,14 @@ test "a word that a callee left on the stack doesn't become a frame" {
   expect chain_from("push lr / call leaky / trap / leaky: push lr / ret")
     == ([4], :unknown(:base_lost))
 }
+
+// `passes` gives its caller's fp as an argument, and `bump` changes that word.
+test "an argument that a callee changes isn't taken for a saved register" {
+  expect chain_from("""
+    push lr / call sized / trap
+    sized: push lr / push fp / move fp, sp / sub sp, sp, r0 / call passes / trap
+    passes: push lr / push fp / call bump / trap
+    bump: load r0, [sp] / addi r0, r0, 4 / store r0, [sp] / trap
+    """)
+    == ([18, 13, 9, 3, 0], none)
+}
