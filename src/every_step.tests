@@ -43,7 +43,7 @@ fn Writer.body(edit self, room: Room, depth: Int) {
 fn Writer.statement(edit self, room: Room, depth: Int) {
   callee = "f{@rng.between(room.number + 1, function_count)}"
   (first, second) = (@label(), @label())
-  match @rng.below(if depth == 0 { 4 } else { 14 }) {
+  match @rng.below(if depth == 0 { 4 } else { 16 }) {
     0 | 1 if room.may_call => @add("call {callee}")
     2 if room.may_call => @add("addr r2, {callee} / callr r2")
     4 => {
@@ -86,8 +86,19 @@ fn Writer.statement(edit self, room: Room, depth: Int) {
     13 if room.may_call => @add(
       "set r0, 0 / beq r6, r0, {first} / addi r6, r6, -1 / call f{@rng.between(0, room.number)} / {first}:"
     )
+    14 | 15 => @lend_word(room)
     else => @add("move {@rng.choice(room.writable) else "r3"}, r7")
   }
+}
+
+// Overwrites a word through an address that the analysis doesn't follow.
+fn scribble(offset: Int) -> Text { "or r1, sp, sp / store r7, [r1+{offset}]" }
+
+// Makes an argument or a local that begins as a copy of any saved register, and is then changed.
+fn Writer.lend_word(edit self, room: Room) {
+  @add("push {saved_registers[@rng.below(saved_registers.size)].name}")
+  @add(if room.may_call and @rng.chance(0.5) { "call change_argument" } else { scribble(0) })
+  @add("pop {@rng.choice(room.writable + ["r2"]) else "r2"}")
 }
 
 type Style =
@@ -141,7 +152,11 @@ fn Writer.function(edit self, number: Int) {
   if has_frame_register { @add("addi sp, {special}, -8") }
 
   if uses_stores {
-    for i, name in to_save { @add("load {name}, [sp+{4 * i + 4}]") }
+    for i, name in to_save {
+      @add("load {name}, [sp+{4 * i + 4}]")
+      if name != "lr" and @rng.chance(0.3) { @add(scribble(4 * i + 4)) }
+    }
+
     @add(
       if style is :stores { "addi sp, sp, {4 * words}" } else { "{size_in_r3} / add sp, sp, r3" }
     )
@@ -177,6 +192,7 @@ fn Writer.doubtful_function(edit self, number: Int, reason: Reason) {
 // nothing, and pushes a word on one path only, with no frame register.
 fn generate(seed: u32, has_doubts: Bool) -> Text {
   var writer = Writer { rng: random.new(seed) }
+  writer.add("change_argument: store r7, [sp] / ret")
   writer.add("die: trap / start: set r6, 2 / set r7, {seed % 1000}")
   for i, register in saved_registers { writer.add("set {register.name}, {100 + i}") }
   writer.add("call f0 / call f1 / call f2 / halt")
