@@ -16,6 +16,7 @@
 ## Other rules
 - The code that's studied is what can be reached from the entry, by calls, jumps and `addr`. The rest is unknown, as is whatever follows a `call` that can never return.
 - The base is given from `sp` if possible, then from `fp`, and then from any other register at a fixed distance from it.
+- A value from the function's entry is looked for in a saved register if one still has it, then in the highest word that has it, and then in a scratch register. So a register that's been pushed but not yet changed is `?` if a callee overwrites it without saving it.
 - An instruction is also unknown if no register is at a fixed distance from the base, or if no one place has the return address on every path. A saved register with no such place is only marked `?`.
 - After a call to a function that's seen to return with `sp` at the wrong offset, `sp` isn't trusted. Any other function is taken to keep the convention, even one with an unknown range.
 - At most four saved copies of one register are remembered at a time.

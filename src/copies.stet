@@ -18,9 +18,13 @@ type Save { kept: Kept, offset: i32 }
 // and it keeps the work in proportion to the program's size.
 const max_saves_each = 4
 
+// Not every copy in the frame is a save. It may be an argument or a local, which a callee or a
+// pointer is free to change. So a register that outlasts calls is trusted before any word, and the
+// highest word before the others.
 pub type Copies {
   holders: [Registers; kept_count],
-  saves: List<Save>,  // From the highest offset down.
+  doubted: Registers,  // The holders that got their copy from a word that may not be a save.
+  saves: List<Save>,   // From the highest offset down.
   is_outermost: Bool,
 }
 
@@ -60,19 +64,24 @@ pub fn Copies.on_entry(is_outermost: Bool) -> Copies {
 
   var holders = [Registers(0); kept_count]
   for kept, register in kept_registers { holders[kept] = bit(register) }
-  Copies { holders, saves: [], is_outermost }
+  Copies { holders, doubted: 0, saves: [], is_outermost }
 }
 
 fn bit(register: Register) -> Registers { u16(1) << Int(register) }
 
+const outlasts_calls: Registers = ~u16(machine.volatile_registers.sum(bit))
+
 pub Copies is Facts {
   spec fn implies(self, other: Copies) -> Bool {
     (every kept in 0..kept_count { other.holders[kept] & @holders[kept] == other.holders[kept] })
+      and other.doubted | @doubted == other.doubted
       and (every save in other.saves { @saves.has(save) })
       and (@is_outermost or not other.is_outermost)
   }
 
-  spec fn strength(self) -> Int { @holders.sum() + @saves.size + Int(@is_outermost) }
+  spec fn strength(self) -> Int {
+    @holders.sum() + ~@doubted + @saves.size + Int(@is_outermost)
+  }
 
   fn merge(edit self, other: Copies) -> Bool {
     // Where two paths meet, a register or a word has a copy just if it has that copy on both.
@@ -91,11 +100,12 @@ pub Copies is Facts {
     claim result == (self != old self)
     claim if (old self).is_in_order() { @is_in_order() }
 
-    (holders, save_count, was_outermost) = (@holders, @saves.size, @is_outermost)
+    before = (@holders, @doubted, @saves.size, @is_outermost)
     for kept in 0..kept_count { @holders[kept] &= other.holders[kept] }
+    @doubted |= other.doubted
     @saves.retain(save => other.saves.has(save))
     @is_outermost = @is_outermost and other.is_outermost
-    @holders != holders or @saves.size != save_count or @is_outermost != was_outermost
+    (@holders, @doubted, @saves.size, @is_outermost) != before
   }
 }
 
@@ -122,10 +132,10 @@ pub fn Copies.step(edit self, instruction: Instruction, layout: Layout) {
   }
 
   match instruction {
-    :add_immediate(a, b, 0) => @put(a, @kept_in(b))
+    :add_immediate(a, b, 0) => @put(a, @kept_in(b), is_doubted: @doubted & bit(b) != 0)
     :set(a, _) | :add_immediate(a, _, _) | :compute(_, a, _, _) | :function_address(a, _) =>
       @put(a, none)
-    :load(a, _, _) => @put(a, @kept_at(layout.accessed))
+    :load(a, _, _) => @load(a, layout.accessed)
     :store(a, _, _) => @store(layout.accessed, @kept_in(a))
     :push(a) => {
       @store(layout.accessed, @kept_in(a))
@@ -133,7 +143,7 @@ pub fn Copies.step(edit self, instruction: Instruction, layout: Layout) {
     }
     :pop(a) => {
       @put(:sp, none)
-      @put(a, @kept_at(layout.accessed))
+      @load(a, layout.accessed)
     }
     :call(_) | :call_register(_) => @forget_scratch()
     :jump(_) | :switch(_, _) | :branch(_, _, _, _) | :ret | :halt | :trap | :illegal(_) => {}
@@ -171,7 +181,20 @@ fn Copies.kept_at(self, accessed: i32?) -> Kept? {
   @saves.first_where(save => save.offset == offset)?.kept
 }
 
-fn Copies.put(edit self, register: Register, value: Kept?) {
+fn Copies.load(edit self, register: Register, accessed: i32?) {
+  kept = @kept_at(accessed) else return @put(register, none)
+  is_save = @highest_save(kept) == accessed
+    and (register == kept_registers[kept] or @trusted(kept) & outlasts_calls == 0)
+  @put(register, kept, is_doubted: not is_save)
+}
+
+fn Copies.highest_save(self, kept: Int) -> i32? {
+  @saves.first_where(save => save.kept == kept)?.offset
+}
+
+fn Copies.trusted(self, kept: Int) -> Registers { @holders[kept] & ~@doubted }
+
+fn Copies.put(edit self, register: Register, value: Kept?, is_doubted: Bool = false) {
   claim every kept in 0..kept_count {
     every other: Register {
       @holds(kept, other)
@@ -181,6 +204,7 @@ fn Copies.put(edit self, register: Register, value: Kept?) {
 
   for edit holders in @holders { holders &= ~bit(register) }
   if value is some(kept) { @holders[kept] |= bit(register) }
+  if is_doubted { @doubted |= bit(register) } else { @doubted &= ~bit(register) }
 }
 
 fn Copies.store(edit self, accessed: i32?, value: Kept?) {
@@ -236,17 +260,23 @@ pub fn Copies.rule(self, layout: Layout) -> Rule {
 
   if @is_outermost { return :outermost(base) }
 
-  // The stack comes first, since a word there outlasts calls and gives the longest rows.
   var places = [Place.lost; kept_count]
-  for kept in 0..kept_count { places[kept] = best_register(kept, @holders[kept]) }
-  for save in reverse @saves {
-    invariant every kept in 0..kept_count { @lists(kept, places[kept]) }
-
-    places[save.kept] = :on_stack(save.offset)
-  }
-
+  for kept in 0..kept_count { places[kept] = @best_place(kept) }
   if places[return_address] is :lost { return :unknown(:return_lost) }
   :known(Frame { base, places })
+}
+
+fn Copies.best_place(self, kept: Int) -> Place {
+  claim @lists(kept, result)
+  claim (result is :lost) == (@holders[kept] == 0 and @saves.all(save => save.kept != kept))
+
+  // A word comes before a scratch register, since it outlasts calls and gives the longest rows.
+  trusted = @trusted(kept)
+  if trusted & outlasts_calls == 0 and @highest_save(kept) is some(offset) {
+    return :on_stack(offset)
+  }
+
+  best_register(kept, if trusted != 0 { trusted } else { @holders[kept] })
 }
 
 spec fn Copies.lists(self, kept: Int, place: Place) -> Bool {

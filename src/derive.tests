@@ -20,10 +20,10 @@ test "each step of a function's setup and teardown" {
       "base=sp+0 return=lr",
       "base=sp+4 return=[base-4]",
       "base=sp+12 return=[base-4]",
+      "base=sp+12 return=[base-4]",
       "base=sp+12 return=[base-4] s0=[base-8]",
       "base=sp+12 return=[base-4] s0=[base-8]",
-      "base=sp+12 return=[base-4] s0=[base-8]",
-      "base=sp+12 return=[base-4] s0=[base-8]",
+      "base=sp+12 return=[base-4]",
       "base=sp+4 return=[base-4]",
       "base=sp+0 return=lr",
       "unknown: no path leads here",
@@ -54,6 +54,16 @@ test "a return address that's overwritten, freed or left to a callee is lost" {
 
 test "a second copy serves once the first is gone" {
   expect rule_after("push lr / push lr / call g / store r0, [sp+4]") == "base=sp+8 return=[base-8]"
+}
+
+test "a register that outlasts calls comes before a word, unless it was loaded from a spare one" {
+  expect rule_after("push lr / push s0 / call g") == "base=sp+8 return=[base-4]"
+  expect rule_after("push s0 / move s0, lr / push s0 / call g / pop s1")
+    == "base=sp+4 return=s0 s0=[base-4] s1=?"
+
+  fetch = each("pop s0", "pop r0 / move s0, r0", "pop r0 / beq r0, r1, .a / move s0, r0 / .a:")
+  expect rule_after("push lr / push s0 / push s0 / call g / {fetch}")
+    == "base=sp+8 return=[base-4] s0=[base-8]"
 }
 
 test "where paths meet, only the places that they share are kept" {

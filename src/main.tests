@@ -75,7 +75,7 @@ test "list prints each instruction's rule" with scenarios {
       check:
         0x0001001c  push lr                       base=sp+0 return=lr
         0x00010020  push s0                       base=sp+4 return=[base-4]
-        0x00010024  set s0, 9                     base=sp+8 return=[base-4] s0=[base-8]
+        0x00010024  set s0, 9                     base=sp+8 return=[base-4]
         0x00010028  trap                          base=sp+8 return=[base-4] s0=[base-8]
 
       """
@@ -88,7 +88,7 @@ test "list prints each instruction's rule" with scenarios {
 fn with_table(scene: fn()) {
   with_sample(() => {
     expect run_command("derive a.program -o a.table") == CommandResult {
-      stderr: "11 instructions in 9 rows and 68 bytes\n3 unknown: no path leads here\n",
+      stderr: "11 instructions in 10 rows and 74 bytes\n3 unknown: no path leads here\n",
     }
 
     scene()
@@ -100,7 +100,8 @@ test "show prints a table's rows" with scenarios {
     expect run_command("show a.table").stdout
       .starts_with("0x00010000-0x00010000  base=sp+0 outermost\n")
     expect run_command("show a.table --names a.names").stdout.ends_with(
-      "0x00010024-0x00010028  check+0x8             base=sp+8 return=[base-4] s0=[base-8]\n"
+      "0x00010024-0x00010024  check+0x8             base=sp+8 return=[base-4]\n"
+        + "0x00010028-0x00010028  check+0xc             base=sp+8 return=[base-4] s0=[base-8]\n"
     )
   })
 }
