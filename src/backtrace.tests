@@ -127,3 +127,15 @@ test "an argument that a callee changes isn't taken for a saved register" {
     """)
     == ([18, 13, 9, 3, 0], none)
 }
+
+// `scoped` saves its caller's s0 around an array, and then uses that word for an argument.
+test "a word that a moving sp has freed and used again isn't taken for a saved register" {
+  expect chain_from("""
+    push lr / call sized / trap
+    sized: push lr / push s0 / move s0, sp / sub sp, sp, r0 / call scoped / trap
+    scoped: push lr / push fp / move fp, sp
+    push s0 / sub sp, sp, r0 / add sp, sp, r0 / pop s0
+    addi r1, s0, 4 / push r1 / trap
+    """)
+    == ([20, 9], :base_unavailable(:s0))
+}
