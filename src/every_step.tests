@@ -188,9 +188,44 @@ fn Writer.doubtful_function(edit self, number: Int, reason: Reason) {
   @lines.append(replace(edit @cold, []))
 }
 
-// If `has_doubts`, some functions have an unknown range. The last one always does: it calls
-// nothing, and pushes a word on one path only, with no frame register.
-fn generate(seed: u32, has_doubts: Bool) -> Text {
+// A function that restores its registers while sp is at no fixed distance from its frame, and then
+// uses their words for something else.
+fn Writer.reusing_function(edit self, number: Int) {
+  var to_save: List<Text> = ["lr", "s0", "s1"]
+  @rng.shuffle(edit to_save)
+  @add("f{number}: push fp / move fp, sp")
+  for name in to_save { @add("push {name}") }
+
+  (make_room, free_room) = match @rng.below(3) {
+    0 => ("add s0, s0, s0 / add s0, s0, s0 / sub sp, sp, s0", "add sp, sp, s0")
+    1 => ("set r1, 2 / blt s0, r1, .a / push r7 / .a:", "set r1, 2 / blt s0, r1, .b / pop r2 / .b:")
+    else => ("move s0, sp / or s0, s0, s0 / set r0, -16 / and sp, sp, r0", "move sp, s0")
+  }
+
+  @add("{roll} / move s0, r0 / {make_room} / call f{number + 1}")
+  @body(Room { number, may_call: true, may_move_sp: false, writable: ["s1"] }, 1)
+  @add(free_room)
+
+  by_pops = @rng.chance(0.5)
+  for i, name in reverse to_save {
+    word = if @rng.chance(0.5) { "[fp-{4 * i + 4}]" } else { "[sp+{8 - 4 * i}]" }
+    @add(if by_pops { "pop {name}" } else { "load {name}, {word}" })
+  }
+
+  if not by_pops { @add("addi sp, sp, 12") }
+  @add("push r7 / push r7 / push r7 / move sp, fp / pop fp / ret")
+  @lines.append(replace(edit @cold, []))
+}
+
+type Mix =
+  | plain
+  | with_doubts  // Some functions have an unknown range.
+  | with_reuse   // Some are a `reusing_function`.
+
+// With doubts, the last function always has an unknown range: it calls nothing, and pushes a word
+// on one path only, with no frame register.
+fn generate(seed: u32, mix: Mix) -> Text {
+  has_doubts = mix is :with_doubts
   var writer = Writer { rng: random.new(seed) }
   writer.add("change_argument: store r7, [sp] / ret")
   writer.add("die: trap / start: set r6, 2 / set r7, {seed % 1000}")
@@ -200,6 +235,7 @@ fn generate(seed: u32, has_doubts: Bool) -> Text {
     match writer.rng.below(8) {
       0 if has_doubts => writer.doubtful_function(number, :paths_disagree)
       1 if has_doubts => writer.doubtful_function(number, :base_lost)
+      0..=2 if mix is :with_reuse => writer.reusing_function(number)
       else => writer.function(number)
     }
   }
@@ -238,11 +274,29 @@ fn check_backtrace(found: Backtrace, real: [Call]) {
   }
 }
 
+// Where the code doesn't show which word was freed, a backtrace may lack a register, and stop if it
+// needs that one. All that it does say has to be true.
+fn check_nothing_is_false(found: Backtrace, real: [Call]) {
+  if found.stop is some(stop) {
+    expect stop is :unknown(:return_lost) | :return_unavailable | :base_unavailable(_)
+  } else {
+    expect found.calls.size == real.size
+  }
+
+  for depth, call in found.calls {
+    registers = real[depth].registers
+    expect call.address == real[depth].address and call.sp == registers[Int(Register.sp)]
+    for register in saved_registers {
+      if call.get(register) is some(word) { expect word == registers[Int(register)] }
+    }
+  }
+}
+
 const max_steps = 600
 
-// Passes each backtrace that it has checked to `note`.
-fn check_every_step(seed: u32, has_doubts: Bool, note: fn(Backtrace)) {
-  source = generate(seed, has_doubts)
+// Passes `check` each backtrace, and the calls that are really in progress.
+fn at_every_step(seed: u32, mix: Mix, check: fn(Backtrace, [Call])) {
+  source = generate(seed, mix)
   program = build(source)
   symbols = assembler.assemble(source).symbols
   packed = unwind_table.from_file(unwind_table.pack(derive.derive(program)).to_file())
@@ -251,8 +305,7 @@ fn check_every_step(seed: u32, has_doubts: Bool, note: fn(Backtrace)) {
     doubt = doubt_at(symbols, running.pc)
     current = Call { address: running.pc, registers: running.registers, doubt }
     found = backtrace.walk(packed, running.dump(:out_of_steps))
-    check_backtrace(found, (callers + [current]).reversed())
-    note(found)
+    check(found, (callers + [current]).reversed())
 
     instruction = program.code[(Int(running.pc) - machine.code_start) / 4]
     if instruction.is_call() { callers.push(current) }
@@ -268,14 +321,19 @@ test "at every instruction, the backtrace is the real chain of calls" (
   seed: u32,
   has_doubts: Bool,
 ) {
-  check_every_step(seed, has_doubts, _ => {})
+  at_every_step(seed, if has_doubts { :with_doubts } else { :plain }, check_backtrace)
 }
 
-// A change to the generator could otherwise leave the test above with little to check.
+test "no backtrace is false where a moving sp frees saved words" (seed: u32) {
+  at_every_step(seed, :with_reuse, check_nothing_is_false)
+}
+
+// A change to the generator could otherwise leave the tests above with little to check.
 test "the programs reach deep chains, and each unknown range both at the crash and in a caller" {
   var endings = Set<(Stop?, Bool)>(), deepest = 0
   for seed in 0..u32(12) {
-    check_every_step(seed, true, found => {
+    at_every_step(seed, :with_doubts, (found, real) => {
+      check_backtrace(found, real)
       endings.add((found.stop, found.calls.size > 1))
       deepest = max(deepest, found.calls.size)
     })
