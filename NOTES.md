@@ -3,7 +3,7 @@
 ## Open questions about the spec
 - The spec invents no machine, and doesn't say where its programs and dumps come from. MACHINE.md describes the one that was chosen, and the command also has an assembler and an emulator for it.
 - No study of code alone can tell where a computed pointer leads. The tables take it that code keeps MACHINE.md's calling convention, as a compiler's own tables would.
-- When does a word stop being a saved word? Once `sp` has moved by a varying amount, the code doesn't show which word a `pop` frees. So a word counts as saved until `sp` is known to be above it, and reusing it sooner breaks the convention. After `push lr / push fp / move fp, sp / push s0 / sub sp, sp, r0 / add sp, sp, r0 / pop s0 / push r1`, a backtrace shows r1's value as the caller's s0. The same with `lr` would give a wrong return address. If such code has to be supported, every `push` through such an `sp` has to forget all saved words, and most functions that need a frame register would become unknown, against rule 3.
+- When does a word stop being a saved word? Once `sp` has moved by a varying amount, the code doesn't show which word a `pop` frees. So a word counts as saved until its own register may have been loaded from it. A function that frees and reuses it sooner gets a false value for that register, as in `push s0 / sub sp, sp, r0 / add sp, sp, r0 / pop r2 / push r1 / move s0, r2`. To be safe there too, every such `pop` would have to forget all saved words, and many functions that need a frame register would become unknown, against rule 3.
 
 ## Rules that must always hold
 1. Looking up any instruction in the packed table gives exactly the rule that was derived for it.
@@ -18,6 +18,7 @@
 - The base is given from `sp` if possible, then from `fp`, and then from any other register at a fixed distance from it.
 - A value from the function's entry is looked for in a saved register if one still has it, then in the highest word that has it, and then in a scratch register. So a register that's been pushed but not yet changed is `?` if a callee overwrites it without saving it.
 - An instruction is also unknown if no register is at a fixed distance from the base, or if no one place has the return address on every path. A saved register with no such place is only marked `?`.
+- While `sp` is at no fixed distance from the frame, a register's saved word is forgotten once the register may have been loaded from it and `sp` may then have risen. Any `pop` or load through that `sp` may be such a load, unless it's of one of the last eight words that were pushed through it.
 - After a call to a function that's seen to return with `sp` at the wrong offset, `sp` isn't trusted. Any other function is taken to keep the convention, even one with an unknown range.
 - At most four saved copies of one register are remembered at a time.
 - A table's file in which neighboring rows have the same rule is refused as damaged.

@@ -18,13 +18,21 @@ type Save { kept: Kept, offset: i32 }
 // and it keeps the work in proportion to the program's size.
 const max_saves_each = 4
 
+// How many of the words that were pushed through a moving sp are counted, for the same reason.
+const max_pushed = 8
+
 // Not every copy in the frame is a save. It may be an argument or a local, which a callee or a
 // pointer is free to change. So a register that outlasts calls is trusted before any word, and the
 // highest word before the others.
+//
+// While sp is *moving*, or at no fixed distance from the frame, the code doesn't show which words
+// are freed. But a function needs a saved word until it has loaded the register back.
 pub type Copies {
   holders: [Registers; kept_count],
   doubted: Registers,  // The holders that got their copy from a word that may not be a save.
-  saves: List<Save>,   // From the highest offset down.
+  saves: List<Save>,  // From the highest offset down.
+  reloaded: Registers,  // The kept registers that may have been loaded back since they were saved.
+  pushed: u8,  // So many words from a moving sp up were pushed through it, and aren't saves.
   is_outermost: Bool,
 }
 
@@ -64,7 +72,7 @@ pub fn Copies.on_entry(is_outermost: Bool) -> Copies {
 
   var holders = [Registers(0); kept_count]
   for kept, register in kept_registers { holders[kept] = bit(register) }
-  Copies { holders, doubted: 0, saves: [], is_outermost }
+  Copies { holders, doubted: 0, saves: [], reloaded: 0, pushed: 0, is_outermost }
 }
 
 fn bit(register: Register) -> Registers { u16(1) << Int(register) }
@@ -76,11 +84,13 @@ pub Copies is Facts {
     (every kept in 0..kept_count { other.holders[kept] & @holders[kept] == other.holders[kept] })
       and other.doubted | @doubted == other.doubted
       and (every save in other.saves { @saves.has(save) })
+      and other.reloaded | @reloaded == other.reloaded
+      and other.pushed <= @pushed
       and (@is_outermost or not other.is_outermost)
   }
 
   spec fn strength(self) -> Int {
-    @holders.sum() + ~@doubted + @saves.size + Int(@is_outermost)
+    @holders.sum() + ~@doubted + @saves.size + ~@reloaded + @pushed + Int(@is_outermost)
   }
 
   fn merge(edit self, other: Copies) -> Bool {
@@ -100,12 +110,14 @@ pub Copies is Facts {
     claim result == (self != old self)
     claim if (old self).is_in_order() { @is_in_order() }
 
-    before = (@holders, @doubted, @saves.size, @is_outermost)
+    before = (@holders, @doubted, @saves.size, @reloaded, @pushed, @is_outermost)
     for kept in 0..kept_count { @holders[kept] &= other.holders[kept] }
     @doubted |= other.doubted
     @saves.retain(save => other.saves.has(save))
+    @reloaded |= other.reloaded
+    @pushed = min(@pushed, other.pushed)
     @is_outermost = @is_outermost and other.is_outermost
-    (@holders, @doubted, @saves.size, @is_outermost) != before
+    (@holders, @doubted, @saves.size, @reloaded, @pushed, @is_outermost) != before
   }
 }
 
@@ -135,7 +147,7 @@ pub fn Copies.step(edit self, instruction: Instruction, layout: Layout) {
     :add_immediate(a, b, 0) => @put(a, @kept_in(b), is_doubted: @doubted & bit(b) != 0)
     :set(a, _) | :add_immediate(a, _, _) | :compute(_, a, _, _) | :function_address(a, _) =>
       @put(a, none)
-    :load(a, _, _) => @load(a, layout.accessed)
+    :load(a, b, n) => @load(a, layout.accessed, if b is :sp { n } else { none })
     :store(a, _, _) => @store(layout.accessed, @kept_in(a))
     :push(a) => {
       @store(layout.accessed, @kept_in(a))
@@ -143,7 +155,7 @@ pub fn Copies.step(edit self, instruction: Instruction, layout: Layout) {
     }
     :pop(a) => {
       @put(:sp, none)
-      @load(a, layout.accessed)
+      @load(a, layout.accessed, 0)
     }
     :call(_) | :call_register(_) => @forget_scratch()
     :jump(_) | :switch(_, _) | :branch(_, _, _, _) | :ret | :halt | :trap | :illegal(_) => {}
@@ -152,6 +164,48 @@ pub fn Copies.step(edit self, instruction: Instruction, layout: Layout) {
   // Whatever is below sp may be overwritten.
   if layout.sp_after is some(sp) {
     while @saves.last() is some(lowest) and lowest.offset < sp { @saves.pop() }
+    @pushed = 0
+  } else {
+    @follow_moving_sp(instruction)
+  }
+}
+
+fn Copies.follow_moving_sp(edit self, instruction: Instruction) {
+  // It only forgets.
+  claim every save in @saves { (old @saves).has(save) }
+  claim every kept in 0..kept_count {
+    every register: Register {
+      if @holds(kept, register) { (old self).holds(kept, register) }
+    }
+  }
+
+  claim if (old self).is_in_order() { @is_in_order() }
+  claim never panics
+
+  if words_freed(instruction) is some(count) and count <= @pushed {
+    @pushed = u8(min(@pushed - count, max_pushed))
+    return
+  }
+
+  // Any word that's no longer needed may have been freed, and a doubted copy can't stand in for it.
+  reloaded = @reloaded
+  @saves.retain(save => reloaded & bit(kept_registers[save.kept]) == 0)
+  for kept, register in kept_registers {
+    if reloaded & bit(register) != 0 { @holders[kept] = @trusted(u8(kept)) }
+  }
+
+  @pushed = 0
+}
+
+// It's negative if the instruction lowers sp, and none if it may move sp by any amount.
+fn words_freed(instruction: Instruction) -> Int? {
+  match instruction {
+    :add_immediate(:sp, :sp, n) => Int(n).ceil_div(4)
+    :set(:sp, _) | :add_immediate(:sp, _, _) | :load(:sp, _, _) | :pop(:sp) => none
+    :compute(_, :sp, _, _) | :function_address(:sp, _) => none
+    :push(_) => -1
+    :pop(_) => 1
+    else => 0
   }
 }
 
@@ -181,18 +235,24 @@ fn Copies.kept_at(self, accessed: i32?) -> Kept? {
   @saves.first_where(save => save.offset == offset)?.kept
 }
 
-fn Copies.load(edit self, register: Register, accessed: i32?) {
+// `from_sp` is the word's offset from sp, if it's read through sp.
+fn Copies.load(edit self, register: Register, accessed: i32?, from_sp: i32?) {
+  if accessed is none and from_sp is some(n) and n >= 4 * Int(@pushed) {
+    @reloaded |= bit(register)
+  }
+
   kept = @kept_at(accessed) else return @put(register, none)
-  is_save = @highest_save(kept) == accessed
-    and (register == kept_registers[kept] or @trusted(kept) & outlasts_calls == 0)
+  is_own = register == kept_registers[kept]
+  is_save = @highest_save(kept) == accessed and (is_own or @trusted(kept) & outlasts_calls == 0)
+  if is_own and is_save { @reloaded |= bit(register) }
   @put(register, kept, is_doubted: not is_save)
 }
 
-fn Copies.highest_save(self, kept: Int) -> i32? {
+fn Copies.highest_save(self, kept: Kept) -> i32? {
   @saves.first_where(save => save.kept == kept)?.offset
 }
 
-fn Copies.trusted(self, kept: Int) -> Registers { @holders[kept] & ~@doubted }
+fn Copies.trusted(self, kept: Kept) -> Registers { @holders[kept] & ~@doubted }
 
 fn Copies.put(edit self, register: Register, value: Kept?, is_doubted: Bool = false) {
   claim every kept in 0..kept_count {
@@ -219,7 +279,9 @@ fn Copies.store(edit self, accessed: i32?, value: Kept?) {
 
   // Words from the base up belong to the caller.
   kept = value else return
-  if offset < 0 and @saves.count(save => save.kept == kept) < max_saves_each {
+  count = @saves.count(save => save.kept == kept)
+  if offset < 0 and count < max_saves_each {
+    if count == 0 { @reloaded &= ~bit(kept_registers[kept]) }
     @saves.insert(@saves.partition_point(save => save.offset > offset), Save { kept, offset })
   }
 }
@@ -261,12 +323,12 @@ pub fn Copies.rule(self, layout: Layout) -> Rule {
   if @is_outermost { return :outermost(base) }
 
   var places = [Place.lost; kept_count]
-  for kept in 0..kept_count { places[kept] = @best_place(kept) }
+  for kept in 0..kept_count { places[kept] = @best_place(u8(kept)) }
   if places[return_address] is :lost { return :unknown(:return_lost) }
   :known(Frame { base, places })
 }
 
-fn Copies.best_place(self, kept: Int) -> Place {
+fn Copies.best_place(self, kept: Kept) -> Place {
   claim @lists(kept, result)
   claim (result is :lost) == (@holders[kept] == 0 and @saves.all(save => save.kept != kept))
 

@@ -93,6 +93,27 @@ test "a frame register settles a dispute, even when one path is laid out after t
   expect rules[8] == "base=sp+8 return=[base-4] fp=[base-8]"
 }
 
+test "a moving sp only frees the word of a register that may have been loaded back" {
+  moving = "push lr / push fp / move fp, sp / push s0 / set s0, 0 / sub sp, sp, r0"
+  kept = each(
+    "add sp, sp, r0 / push r1",
+    "load s0, [sp+4] / push r1 / call g / pop r1",
+    "load s0, [r1] / add sp, sp, r0",
+    "push lr / push r1 / call g / pop s0 / pop lr / add sp, sp, r0",
+    "addi sp, sp, -8 / load s0, [sp+4] / addi sp, sp, 8 / add sp, sp, r0",
+  )
+  expect rule_after("{moving} / {kept}") == "base=fp+8 return=[base-4] s0=[base-12] fp=[base-8]"
+
+  freed = each(
+    "add sp, sp, r0 / pop s0",
+    "load s0, [sp+4] / add sp, sp, r0",
+    "load s0, [fp-4] / add sp, sp, r0 / set s0, 0",
+    "beq r0, r1, .a / push r1 / .a: pop s0",
+    "load r1, [fp-4] / store r1, [fp-8] / load r1, [fp-8] / pop s0",
+  )
+  expect rule_after("{moving} / {freed}") == "base=fp+8 return=[base-4] s0=? fp=[base-8]"
+}
+
 test "the function after a call that never returns keeps its own rule" {
   expect rule_after("jump go / die: trap / go: push lr / addr r0, next / call die / next:")
     == "base=sp+0 return=lr"

@@ -49,7 +49,13 @@ fn source_of(steps: [Step]) -> Text {
 }
 
 type Content = base_plus(Int) | on_entry(Register) | junk
-type World { registers: Map<Register, Content>, stack: Map<Int, Content> }
+
+type World {
+  registers: Map<Register, Content>,
+  stack: Map<Int, Content>,
+  loaded: Set<Register> = Set(),
+  maybe_freed: Set<Register> = Set(),  // These were loaded, and then sp moved to an unknown place.
+}
 
 fn World.get(self, register: Register) -> Content { @registers.get(register) else :junk }
 
@@ -98,10 +104,14 @@ fn after(worlds: [World], step: Step) -> List<World> {
       :call => for register in [Register.r0, :lr] { world.registers[register] = :junk }
       :maybe_skip(_) => {}
     }
+
+    if step is :pop(a) | :load(a, _, _) { world.loaded.add(a.register) }
   }
 
   if agreed(next, :sp, 0) is some(sp) {
     for edit world in next { world.stack.retain((offset, _) => offset >= sp) }
+  } else if step is :pop(_) | :add(:sp, _, _) | :overwrite(:sp) | :load(:sp, _, _) {
+    for edit world in next { world.maybe_freed.add_all(world.loaded) }
   }
 
   next
@@ -125,6 +135,10 @@ fn places_of(worlds: [World], kept: Register) -> List<Place> {
   places
 }
 
+fn may_be_lost(worlds: [World], kept: Register) -> Bool {
+  worlds.any(world => world.maybe_freed.has(kept))
+}
+
 fn check_rule(found: Rule, worlds: [World]) {
   if Register.all.all(register => agreed(worlds, register, 0) is none) {
     are_different = worlds.any(world => world.get(:sp) != worlds[0].get(:sp))
@@ -134,12 +148,16 @@ fn check_rule(found: Rule, worlds: [World]) {
     }
   } else if places_of(worlds, :lr).is_empty() {
     expect found == :unknown(:return_lost)
-  } else {
+  } else if not (may_be_lost(worlds, :lr) and found == :unknown(:return_lost)) {
     :known(frame) = found else panic("the paths agree, but the rule is {found}")
     expect agreed(worlds, frame.base.register, frame.base.offset) == 0
     for kept, place in frame.places {
       places = places_of(worlds, kept_registers[kept])
-      expect if places.is_empty() { place == :lost } else { places.has(place) }
+      expect if place is :lost {
+        places.is_empty() or may_be_lost(worlds, kept_registers[kept])
+      } else {
+        places.has(place)
+      }
     }
   }
 }
