@@ -37,3 +37,11 @@ code=0
 "$PROGRAM" trace short dump 2> err || code=$?
 test "$code" = 2
 echo "unwind: short: it's damaged or incomplete" | diff - err
+
+# Output that can't be written is reported like any other file that can't be used.
+for command in "lookup table 0x10000" "show table" "list program" "trace table dump"; do
+  code=0
+  "$PROGRAM" $command > /dev/full 2> err || code=$?
+  test "$code" = 2
+  echo "unwind: standard output: the disk is full" | diff - err
+done
