@@ -131,7 +131,7 @@ fn lookup(file: cli.File, text: Str) {
   packed = load(file, unwind_table.from_file)
   at = machine.position_of(address, packed.code_size)
     else fail refusal(file, "no instruction starts at {machine.word_text(address)}")
-  Console.print("{packed.lookup(at)}")
+  io.write_stdout("{packed.lookup(at)}\n")
 }
 
 fn print_backtrace(table_file: cli.File, dump_file: cli.File, options: Trace) -> u8 {
@@ -142,8 +142,8 @@ fn print_backtrace(table_file: cli.File, dump_file: cli.File, options: Trace) ->
     fail refusal(dump_file, "it isn't from the program that {table_file.text()} describes")
   }
 
-  Console.print(listing.crash_text(crash))
   io.with_stdout(add => {
+    add("{listing.crash_text(crash)}\n")
     listing.write_backtrace(found, labels, options.registers, text => add(text))
   })
 
