@@ -4,6 +4,13 @@
 - The spec invents no machine, and doesn't say where its programs and dumps come from. MACHINE.md describes the one that was chosen, and the command also has an assembler and an emulator for it.
 - No study of code alone can tell where a computed pointer leads. The tables take it that code keeps MACHINE.md's calling convention, as a compiler's own tables would.
 - When does a word stop being a saved word? Once `sp` has moved by a varying amount, the code doesn't show which word a `pop` frees. So a word counts as saved until its own register may have been loaded from it. A function that frees and reuses it sooner gets a false value for that register, as in `push s0 / sub sp, sp, r0 / add sp, sp, r0 / pop r2 / push r1 / move s0, r2`. To be safe there too, every such `pop` would have to forget all saved words, and many functions that need a frame register would become unknown, against rule 3.
+- Which copy in a frame is the save? The highest is taken to be, once no saved register has the value. If that word is really an argument or a local, and a callee changes it, the value is false, as in `push s0 / call changes_it / push s0 / set s0, 1`. The alternative is to show `?` wherever two words have had a copy.
+- Should a function that only might return with `sp` at the wrong offset be trusted? It breaks the convention, and is trusted unless the offset at its `ret` is known. So after a call to `beq r0, r1, .a / push lr / .a: ret`, a backtrace can show a false frame and count as whole. The alternative is to stop in every caller, without a frame register, of a function that's unknown at its `ret`.
+- Should a backtrace go further in these cases? It stops, truthfully, though the stack is intact:
+  - `start` aligns `sp` with no frame register. Every call is shown, but the exit code is 1.
+  - `start` jumps to a function that's also called, such as an `exit`. That function is unknown.
+  - A function ends in a `callr` that never returns. The one after it is unknown.
+  - `sp` is above the frame's base, because the function has popped an argument or made room of a negative size.
 
 ## Rules that must always hold
 1. Looking up any instruction in the packed table gives exactly the rule that was derived for it.
