@@ -1,20 +1,11 @@
 # Notes
 
 ## Open questions about the spec
-- The spec invents no machine, and doesn't say where its programs and dumps come from. MACHINE.md describes the one that was chosen, and the command also has an assembler and an emulator for it.
-- No study of code alone can tell where a computed pointer leads. The tables take it that code keeps MACHINE.md's calling convention, as a compiler's own tables would.
-- When does a word stop being a saved word? Once `sp` has moved by a varying amount, the code doesn't show which word a `pop` frees. So a word counts as saved until its own register may have been loaded from it. A function that frees and reuses it sooner gets a false value for that register, as in `push s0 / sub sp, sp, r0 / add sp, sp, r0 / pop r2 / push r1 / move s0, r2`. To be safe there too, every such `pop` would have to forget all saved words, and many functions that need a frame register would become unknown, against rule 3.
-- Which copy in a frame is the save? The highest is taken to be, once no saved register has the value. If that word is really an argument or a local, and a callee changes it, the value is false, as in `push s0 / call changes_it / push s0 / set s0, 1`. The alternative is to show `?` wherever two words have had a copy.
-- Should a function that only might return with `sp` at the wrong offset be trusted? It breaks the convention, and is trusted unless the offset at its `ret` is known. So after a call to `beq r0, r1, .a / push lr / .a: ret`, a backtrace can show a false frame and count as whole. The alternative is to stop in every caller, without a frame register, of a function that's unknown at its `ret`.
-- Should a backtrace go further in these cases? It stops, truthfully, though the stack is intact:
-  - `start` aligns `sp` with no frame register. Every call is shown, but the exit code is 1.
-  - `start` jumps to a function that's also called, such as an `exit`. That function is unknown.
-  - A function ends in a `callr` that never returns. The one after it is unknown.
-  - `sp` is above the frame's base, because the function has popped an argument or made room of a negative size.
+None.
 
 ## Rules that must always hold
 1. Looking up any instruction in the packed table gives exactly the rule that was derived for it.
-2. A backtrace shows only calls that are really in progress, in order, with their real saved registers, wherever the crash came. That includes halfway through a function's setup or teardown.
+2. A backtrace shows only calls that are really in progress, in order, with their real saved registers, wherever the crash came. That includes halfway through a function's setup or teardown. It holds for code that keeps MACHINE.md's calling convention, and a stack that's intact, apart from two rare kinds of code that get a false register, and so perhaps a false frame: one that reuses a saved word early, and one that has a changed argument or local where the save is expected. Both are under "Accepted limits".
 3. If two paths disagree about the frame and no frame register settles it, that range is marked unknown. If one does settle it, it isn't.
 4. A backtrace stops at an unknown range, and says why. It never guesses, and never passes off a part of the chain as the whole.
 5. Neighboring rows of a table never have the same rule.
@@ -32,3 +23,13 @@
 - A backtrace counts as whole only if its last frame's base is the top of the stack.
 - Without `--registers`, more than three frames in a row at one address are folded into one and a count.
 - A command refuses to write over one of its inputs. `run` exits with 0 whether or not the program crashed.
+
+### Accepted limits
+- The machine is the one in MACHINE.md. No study of code alone can tell where a computed pointer leads, so the tables take it that code keeps the calling convention there.
+- Once `sp` has moved by a varying amount, the code doesn't show which word a `pop` frees. So a word counts as saved until its own register may have been loaded from it. A function that frees and reuses it sooner gets a false value for that register, as in `push s0 / sub sp, sp, r0 / add sp, sp, r0 / pop r2 / push r1 / move s0, r2`.
+- The highest copy in a frame is taken to be the save, once no saved register has the value. If that word is really an argument or a local, and a callee changes it, the value is false, as in `push s0 / call changes_it / push s0 / set s0, 1`.
+- A function that only might return with `sp` at the wrong offset is trusted, though it breaks the convention. So after a call to `beq r0, r1, .a / push lr / .a: ret`, a backtrace can show a false frame and count as whole.
+- A backtrace stops, truthfully, in these cases, though the stack is intact:
+  - `start` jumps to a function that's also called, such as an `exit`. That function is unknown.
+  - A function ends in a `callr` that never returns. The one after it is unknown.
+  - `sp` is above the frame's base, because the function has popped an argument or made room of a negative size.
