@@ -6,19 +6,23 @@ import cursor { Cursor }
 pub table Kind | magic: Str | noun: Str {
   program      | "TRNP"     | "program"
   dump         | "TRND"     | "crash dump"
-  unwind_table | "TRNU"     | "unwind table"
+  unwind_table | "TRU2"     | "unwind table"
 }
 
-pub type BadFile = not_a(Kind) | damaged
+pub type BadFile = not_a(Kind) | damaged | outdated
 
 pub BadFile is Shown {
   fn text(self) -> Text {
     match self {
       :not_a(kind) => "it isn't a Tern {kind.noun}"
       :damaged => "it's damaged or incomplete"
+      :outdated => "an older version wrote this table, so derive it again"
     }
   }
 }
+
+// Tables began with this before they said what each call calls.
+const outdated_table_magic = "TRNU"
 
 const magic_size = 4
 const checksum_size = 4
@@ -51,6 +55,7 @@ fn unseal(kind: Kind, file: [u8]) -> [u8] fails BadFile {
     if is_sealed(file, kind, contents) { succeeds and result == contents }
   }
 
+  if kind is :unwind_table and file.starts_with(outdated_table_magic) { fail :outdated }
   if not file.starts_with(kind.magic) { fail :not_a(kind) }
   end = file.size - checksum_size
   if end < magic_size or crc.crc32(0, file[..end]) != file.load_le32(end) { fail :damaged }

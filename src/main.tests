@@ -1,4 +1,5 @@
 // These tests run the real main on a simulated machine.
+import codec
 import server/scenarios { CommandResult, read_file, run_command, write_file }
 
 const sample = """
@@ -175,5 +176,36 @@ test "trace refuses files that don't belong together" with scenarios {
     expect run_command("trace a.table b.dump")
       == refused("b.dump: it isn't from the program that a.table describes")
     expect run_command("trace b.dump b.table") == refused("b.dump: it isn't a Tern unwind table")
+  })
+}
+
+// The first version wrote these files, for "start: call f / f: trap".
+const first_version = [
+  ("old.program", "54524e50000000000200000001000024000000380f9b9d6b"),
+  ("old.table", "54524e5534cf5786948566120200000003000000001f002f0000020000010100000102db7d7f5b"),
+  (
+    "old.dump",
+    "54524e4434cf5786948566120004000100000000000000000000000000000000"
+      + "0000000000000000000000000000000000040001000000000000000000000000"
+      + "0000000000000000000000000000000080000000001d5cac2d",
+  ),
+]
+
+test "an old table has to be derived again, and the other old files still open" with scenarios {
+  with_sample(() => {
+    for (name, hex) in first_version {
+      write_file(name, codec.from_hex(hex) else panic("it's in hexadecimal"))
+    }
+
+    write_file("old.names", "0x00010000 start\n0x00010004 f\n")
+    for command in ["trace old.table old.dump", "show old.table", "lookup old.table 0x10000"] {
+      expect run_command(command)
+        == refused("old.table: an older version wrote this table, so derive it again")
+    }
+
+    expect run_command("list old.table") == refused("old.table: it isn't a Tern program")
+    expect run_command("derive old.program -o old.table").exit_code == 0
+    expect run_command("trace old.table old.dump --names old.names")
+      == CommandResult { stdout: "trap at 0x00010004\n#0  0x00010004  f\n#1  0x00010000  start\n" }
   })
 }

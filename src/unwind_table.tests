@@ -42,8 +42,8 @@ test "a table's bytes, worked out by hand" {
   expect file[12..file.size - 4] == concat([
     [u8(7), 0, 0, 0, 4, 0, 0, 0],                     // 7 instructions and 4 rules
     [u8(0x00), 0x1f, 0, 0x2f, 0, 0, 0x2f, 8, 1, 24],  // unreached, outermost, sp+0, sp+4
-    [u8(4), 0, 0, 2, 3, 6],                           // where rows start
     [u8(2), 0, 0, 4],                                 // the calls
+    [u8(4), 0, 0, 2, 3, 6],                           // where rows start
     [u8(1), 2, 3, 2],                                 // the rows' rules
   ])
   expect packed.is_call(4) and not packed.is_call(3)
