@@ -1,6 +1,6 @@
 import ./derive { Derived }
 import ./emulator
-import ./samples { build }
+import ./samples { build, one_body }
 
 fn backtrace_of(source: Str) -> Backtrace {
   program = build(source)
@@ -99,6 +99,7 @@ test "a false table can't make it go on forever" {
     rules: [:known(frame)],
     rule_numbers: [0, 0, 0],
     calls: [0],
+    bodies: one_body(3),
   }
 
   expect walk(unwind_table.pack(derived), crash).stop == :circular

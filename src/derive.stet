@@ -1,4 +1,5 @@
 // Works out the rule at every instruction of a program, from its code alone.
+import ./bodies { Bodies }
 import ./copies { Copies }
 import ./flow { Flow }
 import ./layout
@@ -13,6 +14,7 @@ pub data Derived {
   rules: List<Rule>,
   rule_numbers: List<u32>,
   calls: List<Position>,
+  bodies: Bodies,
 }
   where 1 <= rule_numbers.size <= machine.max_instructions,
     every number in rule_numbers { number < rules.size }
@@ -26,7 +28,8 @@ pub spec fn Derived.is_tidy(self) -> Bool {
   })
     and @rules.size <= u32.max_value()
     and positions.is_ascending(@calls)
-    and every call in @calls { call < @rule_numbers.size }
+    and (every call in @calls { call < @rule_numbers.size })
+    and @bodies.is_tidy(@rule_numbers.size)
 }
 
 pub fn derive(program: Program) -> Derived {
@@ -41,6 +44,7 @@ pub fn derive(program: Program) -> Derived {
 
   var numbers = Map<Rule, u32>.of_pairs([(:unknown(:unreached), 0)])
   var rule_numbers = List.filled(program.size(), u32(0)), calls = List<Position>()
+  var is_studied = List.filled(program.size(), false)
   var previous = Rule.unknown(:unreached), number = u32(0)
   _ = paths.solve(
     Copies.on_entry(is_outermost: true),
@@ -59,9 +63,16 @@ pub fn derive(program: Program) -> Derived {
       }
 
       rule_numbers[at] = number
+      is_studied[at] = true
       if program.code[at].is_call() { calls.push(u32(at)) }
     },
   )
 
-  Derived { program: program.id, rules: numbers.keys(), rule_numbers, calls }
+  Derived {
+    program: program.id,
+    rules: numbers.keys(),
+    rule_numbers,
+    calls,
+    bodies: bodies.find(program, paths, is_studied),
+  }
 }

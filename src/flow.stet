@@ -218,6 +218,12 @@ inline fn visit_and_note<F: Copy + Owned>(
   visited = proof_only(visited.with_item_at(at, facts))
 }
 
+// Calls `visit` with each instruction that can be the next to run in the same function.
+pub inline fn Flow.for_each_next(self, at: Position, visit: fn(Position)) {
+  for_each_jump(@program, at, visit)
+  if @falls_through(at) { visit(at + 1) }
+}
+
 fn Flow.continues_run(self, at: Position) -> Bool {
   @falls_through(at) and @head_numbers[at + 1] == not_a_head
 }

@@ -1,3 +1,4 @@
+import ./plain_paths { Line, plain_distances, source_of }
 import ./samples { build }
 
 // The fewest instructions that can have run since the function was entered.
@@ -50,60 +51,8 @@ test "nothing follows a call that never returns" {
 
 // `solve` is proved to allow for every path. This checks that it allows for no others, in code with
 // any loops and recursion, since that would make a frame unknown for no cause.
-type Spot = u32 where it < 8
-type Line = other | ret | trap | jump(Spot) | branch(Spot) | switch(Spot) | call(Spot) | addr(Spot)
-
-fn line_text(line: Line) -> Text {
-  match line {
-    :other => "push r0"
-    :ret => "ret"
-    :trap => "trap"
-    :jump(to) => "jump .at{to}"
-    :branch(to) => "beq r0, r1, .at{to}"
-    :switch(to) => "switch r0, 1 / jump .at{to}"
-    :call(to) => "call .at{to}"
-    :addr(to) => "addr r0, .at{to}"
-  }
-}
-
-fn plain_next(code: [Instruction], at: Int, can_return: [Bool]) -> List<Int> {
-  next: List<Int> = match code[at] {
-    :ret | :trap => []
-    :jump(to) => [to]
-    :branch(_, _, _, to) => [to, at + 1]
-    :switch(_, _) => [at + 1, at + 2]
-    :call(callee) if not can_return[callee] => []
-    else => [at + 1]
-  }
-
-  next.filter(to => to < code.size)
-}
-
-// Keeps going over all the code, often enough for the longest path.
-fn plain_distances(code: [Instruction]) -> Text {
-  var can_return = code.map(instruction => instruction is :ret)
-  for _ in code {
-    for at in 0..code.size {
-      if plain_next(code, at, can_return).any(to => can_return[to]) { can_return[at] = true }
-    }
-  }
-
-  var fewest: List<Int?> = List.filled(code.size, none)
-  fewest[0] = 0
-  for _ in 0..2 * code.size {
-    for at, instruction in code {
-      steps = fewest[at] else continue
-      if instruction is :call(callee) | :function_address(_, callee) { fewest[callee] = 0 }
-      for to in plain_next(code, at, can_return) {
-        fewest[to] = min(fewest[to] else steps + 1, steps + 1)
-      }
-    }
-  }
-
-  fewest.map(steps => steps.map(n => "{n}") else ".").join("")
-}
-
 test "the paths that are followed are just those of a plain search" (lines: [Line; 8]) {
-  source = List.filled_by(lines.size, at => ".at{at}: {line_text(lines[at])}").join(" / ")
-  expect distances(source) == plain_distances(build("start: {source}").code)
+  source = source_of(lines)
+  plain = plain_distances(build("start: {source}").code)
+  expect distances(source) == plain.map(steps => steps.map(n => "{n}") else ".").join("")
 }

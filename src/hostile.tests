@@ -7,6 +7,7 @@ import ./envelope
 import ./machine { Instruction, Position }
 import ./program { ProgramId }
 import ./rule { Rule }
+import ./samples { one_body }
 import ./unwind_table
 
 // Brings an instruction's target into the code, where it does more than make the word illegal.
@@ -55,7 +56,14 @@ test "a walk ends, whatever the rules and the dump say" (
   stack: List<Word>,
 ) {
   id = ProgramId(1)
-  derived = Derived { program: id, rules: copy rules[..], rule_numbers: [0, 1], calls: [0, 1] }
+  derived = Derived {
+    program: id,
+    rules: copy rules[..],
+    rule_numbers: [0, 1],
+    calls: [0, 1],
+    bodies: one_body(2),
+  }
+
   var registers = [u32(0); machine.register_count]
   for i, word in words { registers[i] = value(word) }
   crash = Dump {

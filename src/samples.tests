@@ -1,9 +1,15 @@
 // Helpers that several modules' tests share.
 import ./assembler
+import ./bodies { Bodies }
 import ./program { Program }
 
 // Assembles the source, in which a slash also ends a line.
 pub fn build(source: Str) -> Program {
   assembly = assembler.assemble(source.replace("/", "\n"))
   program.from_file(program.to_file(assembly.entry, assembly.words))
+}
+
+// For a table that's made by hand. Every call fits every frame.
+pub fn one_body(code_size: Size) -> Bodies {
+  Bodies { numbers: List.filled(code_size, 0), addressed: [0] }
 }

@@ -1,9 +1,10 @@
 import ./rule { Base }
-import ./samples { build }
+import ./samples { build, one_body }
 
 fn derived_with(rule_count: Size, take rule_numbers: List<u32>) -> Derived {
   rules = List.filled_by(rule_count, n => Rule.outermost(Base { register: :sp, offset: i32(n) }))
-  Derived { program: ProgramId(1), rules, rule_numbers, calls: [] }
+  bodies = one_body(rule_numbers.size)
+  Derived { program: ProgramId(1), rules, rule_numbers, calls: [], bodies }
 }
 
 fn check_packing(derived: Derived) {
