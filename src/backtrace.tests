@@ -1,4 +1,4 @@
-import ./derive { Derived }
+import ./derive { Call, Derived }
 import ./emulator
 import ./samples { build, one_body }
 
@@ -98,7 +98,7 @@ test "a false table can't make it go on forever" {
     program: program.id,
     rules: [:known(frame)],
     rule_numbers: [0, 0, 0],
-    calls: [0],
+    calls: [Call { at: 0, target: 1 }],
     bodies: one_body(3),
   }
 

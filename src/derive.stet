@@ -4,7 +4,6 @@ import ./copies { Copies }
 import ./flow { Flow }
 import ./layout
 import ./machine { Position }
-import ./positions
 import ./program { Program, ProgramId }
 import ./rule { Rule }
 
@@ -13,13 +12,26 @@ pub data Derived {
   program: ProgramId,
   rules: List<Rule>,
   rule_numbers: List<u32>,
-  calls: List<Position>,
+  calls: List<Call>,
   bodies: Bodies,
 }
   where 1 <= rule_numbers.size <= machine.max_instructions,
     every number in rule_numbers { number < rules.size }
 
+// A `callr` has no target.
+pub data Call { at: Position, target: Position? }
+
 pub fn Derived.rule_at(self, at: Int) -> Rule { @rules[@rule_numbers[at]] }
+
+// Whether the call could have led to a frame that's at the instruction.
+pub spec fn Derived.fits(self, call: Call, at: Int) -> Bool {
+  @bodies.numbers.get(at) is some(body)
+    and if call.target is some(target) {
+      @bodies.numbers.get(target) == body
+    } else {
+      @bodies.addressed.has(body)
+    }
+}
 
 // No rule has two numbers, and the calls are in order and in the code.
 pub spec fn Derived.is_tidy(self) -> Bool {
@@ -27,15 +39,32 @@ pub spec fn Derived.is_tidy(self) -> Bool {
     every i in 0..j { @rules[i] != @rules[j] }
   })
     and @rules.size <= u32.max_value()
-    and positions.is_ascending(@calls)
-    and (every call in @calls { call < @rule_numbers.size })
+    and are_in_order(@calls)
+    and (every call in @calls {
+      call.at < @rule_numbers.size
+        and if call.target is some(target) { target < @rule_numbers.size }
+    })
     and @bodies.is_tidy(@rule_numbers.size)
+}
+
+spec fn are_in_order(calls: [Call]) -> Bool {
+  every j in 0..calls.size {
+    every i in 0..j { calls[i].at < calls[j].at }
+  }
+}
+
+spec fn is_call_in(program: Program, call: Call) -> Bool {
+  match program.code.get(call.at) {
+    some(:call(target)) => call.target == target
+    some(:call_register(_)) => call.target is none
+    else => false
+  }
 }
 
 pub fn derive(program: Program) -> Derived {
   claim result.program == program.id and result.rule_numbers.size == program.code.size
   claim result.is_tidy()
-  claim every call in result.calls { program.code[call] is :call(_) | :call_register(_) }
+  claim every call in result.calls { is_call_in(program, call) }
   claim never panics
   claim terminates
 
@@ -43,7 +72,7 @@ pub fn derive(program: Program) -> Derived {
   layouts = layout.find(program, paths)
 
   var numbers = Map<Rule, u32>.of_pairs([(:unknown(:unreached), 0)])
-  var rule_numbers = List.filled(program.size(), u32(0)), calls = List<Position>()
+  var rule_numbers = List.filled(program.size(), u32(0)), calls = List<Call>()
   var is_studied = List.filled(program.size(), false)
   var previous = Rule.unknown(:unreached), number = u32(0)
   _ = paths.solve(
@@ -51,7 +80,8 @@ pub fn derive(program: Program) -> Derived {
     Copies.on_entry(is_outermost: false),
     (at, edit facts) => facts.step(program.code[at], layouts[at]),
     (at, facts) => {
-      invariant positions.is_ascending(calls), every call in calls { call < at }
+      invariant are_in_order(calls),
+        every call in calls { call.at < at and is_call_in(program, call) }
       invariant number < numbers.size <= at + 1, every _, known in numbers { known < numbers.size }
       invariant rule_numbers.size == program.code.size,
         every known in rule_numbers { known < numbers.size }
@@ -64,7 +94,9 @@ pub fn derive(program: Program) -> Derived {
 
       rule_numbers[at] = number
       is_studied[at] = true
-      if program.code[at].is_call() { calls.push(u32(at)) }
+      if program.code[at].is_call() {
+        calls.push(Call { at: u32(at), target: program.code[at].target() })
+      }
     },
   )
 

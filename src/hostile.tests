@@ -1,6 +1,6 @@
 // Programs, tables and dumps that no assembler, analysis or crash would make.
 import ./backtrace
-import ./derive { Derived }
+import ./derive { Call, Derived }
 import ./dump { Dump }
 import ./emulator
 import ./envelope
@@ -60,7 +60,7 @@ test "a walk ends, whatever the rules and the dump say" (
     program: id,
     rules: copy rules[..],
     rule_numbers: [0, 1],
-    calls: [0, 1],
+    calls: [Call { at: 0, target: 1 }, Call { at: 1, target: none }],
     bodies: one_body(2),
   }
 

@@ -89,7 +89,7 @@ test "list prints each instruction's rule" with scenarios {
 fn with_table(scene: fn()) {
   with_sample(() => {
     expect run_command("derive a.program -o a.table") == CommandResult {
-      stderr: "11 instructions in 10 rows and 74 bytes\n3 unknown: no path leads here\n",
+      stderr: "11 instructions in 10 rows and 86 bytes\n3 unknown: no path leads here\n",
     }
 
     scene()

@@ -101,6 +101,12 @@ pub fn PositionSet.count_through(self, at: Position) -> Size {
 
 pub fn PositionSet.has(self, at: Position) -> Bool { @page(at / page_size).has(u8(at % page_size)) }
 
+// How many members come before this one, or none if it isn't a member.
+pub fn PositionSet.index_of(self, at: Position) -> Size? {
+  page = at / page_size
+  @page_starts[page] + try @page(page).find(u8(at % page_size))
+}
+
 pub fn PositionSet.members(self) -> List<Position> {
   var members = List<Position>()
   for page in 0..@page_starts.size - 1 {

@@ -4,6 +4,7 @@ fn check_against_list(members: [Position], code_size: CodeSize) {
   var count = 0
   for at in 0..u32(code_size) {
     is_member = members.get(count) == at
+    expect set.index_of(at) == if is_member { count } else { none }
     count += Int(is_member)
     expect set.has(at) == is_member and set.count_through(at) == count
   }

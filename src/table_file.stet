@@ -2,7 +2,10 @@
 //   the program's id (8 bytes), its number of instructions (4) and the number of rules (4)
 //   each different rule, as rule_format.stet writes it
 //   the set of calls, as positions.stet writes it
-//   each instruction's rule number, as runs.stet writes them
+//   each call's target, as numbers.stet writes them, with the number of instructions for a `callr`
+//   each instruction's body, as runs.stet writes them
+//   the set of bodies that an `addr` names
+//   each instruction's rule number, also as runs
 part of unwind_table
 
 // Any table reads back from its file as itself, so a lookup there gives what it does in memory.
@@ -18,6 +21,9 @@ pub fn Table.to_file(self) -> List<u8> {
   contents.put_le32(u32(@code_size))
   write_rules(@rules, edit contents)
   @calls.write(edit contents)
+  numbers.write(@call_targets, u32(@code_size + 1), edit contents)
+  @bodies.write(u32(@code_size), edit contents)
+  @addressed.write(edit contents)
   @rule_numbers.write(u32(@rules.size), edit contents)
 
   // A table may be kept for years before it's needed, so this is the time to find a fault.
@@ -48,9 +54,12 @@ fn read_table(edit input: Cursor) -> Table {
   (id, code_size) = read_header(edit input)
   rules = read_rules(edit input)
   calls = positions.read_set(edit input, code_size)
+  call_targets = numbers.read_list(edit input, calls.size(), u32(code_size + 1))
+  bodies = runs.read_runs(edit input, code_size, u32(code_size))
+  addressed = positions.read_set(edit input, code_size)
   rule_numbers = runs.read_runs(edit input, code_size, u32(rules.size))
   if has_equal_neighbors(rule_numbers.numbers, rules) { fail BadFile.damaged }
-  Table { program: id, code_size, rules, rule_numbers, calls }
+  Table { program: id, code_size, rules, rule_numbers, calls, call_targets, bodies, addressed }
 }
 
 fn read_header(edit input: Cursor) -> (ProgramId, CodeSize) {
@@ -126,6 +135,9 @@ spec fn table_bytes(packed: Table) -> List<u8> {
   header_bytes(packed.program, packed.code_size)
     + rules_bytes(packed.rules)
     + packed.calls.bytes()
+    + numbers.list_bytes(packed.call_targets, u32(packed.code_size + 1))
+    + packed.bodies.bytes(u32(packed.code_size))
+    + packed.addressed.bytes()
     + packed.rule_numbers.bytes(u32(packed.rules.size))
 }
 

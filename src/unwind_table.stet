@@ -18,11 +18,16 @@ pub type Table {
   pub readonly rules: List<Rule>,
   rule_numbers: Runs,
   calls: PositionSet,  // A return address that doesn't follow one of these has been overwritten.
+  call_targets: List<u32>,  // For each call, its target, or `code_size` if it's a `callr`.
+  bodies: Runs,
+  addressed: PositionSet,  // The bodies that a `callr` can enter.
 }
   // These hold whether the table was packed or read from a file.
   claim @rules.size <= u32.max_value() and @rule_numbers.is_valid(@code_size, @rules.size)
   claim are_row_rules(@rule_numbers.numbers, @rules)
   claim @calls.is_valid(@code_size)
+    and numbers.are_below(@call_targets, @calls.count(), @code_size + 1)
+  claim @bodies.is_valid(@code_size, @code_size) and @addressed.is_valid(@code_size)
 
 // Each row has a rule, and neighboring rows never have the same one.
 spec fn are_row_rules(rows: [u32], rules: [Rule]) -> Bool {
@@ -38,26 +43,38 @@ pub fn pack(derived: Derived) -> Table {
   }
 
   claim every at: Position {
-    if at < result.code_size { result.is_call(at) == derived.calls.has(at) }
+    if at < result.code_size {
+      result.is_call(at) == derived.calls.any(call => call.at == at)
+    }
+  }
+
+  claim every call in derived.calls {
+    every at: Position {
+      if at < result.code_size { result.fits(call.at, at) == derived.fits(call, at) }
+    }
   }
 
   claim never panics
   claim terminates
 
   code_size = derived.rule_numbers.size
+  call_sites = derived.calls.map(call => call.at)
   packed = Table {
     program: derived.program,
     code_size,
     rules: derived.rules,
     rule_numbers: Runs(derived.rule_numbers),
-    calls: PositionSet(derived.calls, code_size),
+    calls: PositionSet(call_sites, code_size),
+    call_targets: derived.calls.map(call => call.target else u32(code_size)),
+    bodies: Runs(derived.bodies.numbers),
+    addressed: PositionSet(derived.bodies.addressed, code_size),
   }
 
   prove every at: Position {
-    if at < code_size { packed.is_call(at) == derived.calls.has(at) }
+    if at < code_size { packed.is_call(at) == call_sites.has(at) }
   } by {
     if at < code_size {
-      positions.has_exactly(packed.calls, derived.calls, code_size, at)
+      positions.has_exactly(packed.calls, call_sites, code_size, at)
     }
   }
 
@@ -76,6 +93,16 @@ pub fn Table.is_call(self, at: Position) -> Bool {
   claim never panics
 
   @calls.has(at)
+}
+
+// Whether there's a call at `call` that could have led to a frame that's at `at`.
+pub fn Table.fits(self, call: Position, at: Position) -> Bool {
+  require call < @code_size, at < @code_size
+  claim never panics
+
+  target = @call_targets[@calls.index_of(call) else return false]
+  body = @bodies.get(at)
+  if target == @code_size { @addressed.has(body) } else { @bodies.get(target) == body }
 }
 
 pub data Row { start: Position, end: CodeSize, rule_number: u32 }

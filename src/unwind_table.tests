@@ -1,3 +1,4 @@
+import ./derive { Call }
 import ./rule { Base }
 import ./samples { build, one_body }
 
@@ -35,6 +36,23 @@ test "rule numbers of one, two and three bytes" {
   check_packing(derived_with(count, [u32(count - 1), 0, u32(count / 2)]))
 }
 
+test "targets and bodies of one, two and three bytes" {
+  size = each(255, 256, 257, 65_535, 65_536, 65_537)
+  last = u32(size - 1)
+  var derived = derived_with(1, List.filled(size, 0))
+  derived.calls = [Call { at: 0, target: last }, Call { at: last, target: none }]
+  derived.bodies.numbers[last] = last
+  packed = from_file(pack(derived).to_file())
+  expect packed.fits(0, last) and not packed.fits(0, last - 1)
+  expect packed.fits(last, 0) and not packed.fits(last, last)
+}
+
+test "code that isn't studied takes no room for bodies" {
+  dead = " / ret".repeat(200)
+  packed = pack(derive.derive(build("start: call f / halt {dead} / f: ret {dead}")))
+  expect packed.bodies.numbers == [0, 202]
+}
+
 const small = "start: call f / halt / f: push lr / set r0, 1 / callr r0 / pop lr / ret"
 
 test "a table's bytes, worked out by hand" {
@@ -44,6 +62,9 @@ test "a table's bytes, worked out by hand" {
     [u8(7), 0, 0, 0, 4, 0, 0, 0],                     // 7 instructions and 4 rules
     [u8(0x00), 0x1f, 0, 0x2f, 0, 0, 0x2f, 8, 1, 24],  // unreached, outermost, sp+0, sp+4
     [u8(2), 0, 0, 4],                                 // the calls
+    [u8(2), 7],                                       // their targets
+    [u8(2), 0, 0, 2, 0, 2],                           // where bodies start, and their numbers
+    [u8(0), 0],                                       // no body is named by an addr
     [u8(4), 0, 0, 2, 3, 6],                           // where rows start
     [u8(1), 2, 3, 2],                                 // the rows' rules
   ])
@@ -59,6 +80,9 @@ test "damage that the checksum misses is refused, or leaves a table that can be 
       packed = from_file(envelope.seal(:unwind_table, contents)) catch _ { continue }
       for row in packed.rows() {
         expect packed.lookup(row.start) == packed.rules[row.rule_number]
+        for call in 0..u32(packed.code_size) {
+          expect packed.is_call(call) or not packed.fits(call, row.start)
+        }
       }
     }
   }

@@ -18,7 +18,7 @@ awk 'BEGIN {
 "$PROGRAM" assemble source -o program --names names
 "$PROGRAM" derive program -o table 2> summary
 grep -q '^4,194,304 instructions' summary
-test "$(wc -c < table)" -lt "$(($(wc -c < program) / 4))"
+test "$(wc -c < table)" -lt "$(($(wc -c < program) * 3 / 8))"
 test "$("$PROGRAM" lookup table 0x100fffc)" = "base=sp+0 return=lr"
 test "$("$PROGRAM" list program | wc -l)" -eq 4194304
 "$PROGRAM" show table | tail -n 1 | grep -q -- '-0x0100fffc '
