@@ -209,3 +209,27 @@ test "an old table has to be derived again, and the other old files still open" 
       == CommandResult { stdout: "trap at 0x00010004\n#0  0x00010004  f\n#1  0x00010000  start\n" }
   })
 }
+
+const leaky = """
+  start: call a / halt
+  a: push lr / call job / pop lr / ret
+  job: push lr / call leak / call fail / pop lr / ret
+  leak: bne r0, r1, .done / push lr / .done: ret
+  fail: trap
+  """
+
+test "a call that has already returned isn't shown as a caller" with scenarios {
+  with_sample(() => {
+    crash_other(leaky)
+    expect run_command("trace b.table b.dump") == CommandResult {
+      exit_code: 1,
+      stdout: """
+        trap at 0x00010038
+        #0  0x00010038
+        #1  0x00010020
+        stopped at #1: the return address, 0x00010020, follows a call to other code
+
+        """,
+    }
+  })
+}
