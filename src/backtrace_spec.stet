@@ -9,14 +9,15 @@ spec fn is_crash(call: Activation, crash: Dump) -> Bool {
     and every i in 0..machine.register_count { call.registers[i] == crash.registers[i] }
 }
 
-// The callee's frame is known, and the caller is at the call that its return address follows. The
-// caller's sp is that frame's base, its saved registers are where the rule says, and nothing is
-// said of its other registers.
+// The callee's frame is known, and the caller is at the call that its return address follows, which
+// fits that frame. The caller's sp is that frame's base, its saved registers are where the rule
+// says, and nothing is said of its other registers.
 spec fn is_caller(packed: Table, crash: Dump, callee: Activation, caller: Activation) -> Bool {
   rule_at(packed, callee.address) is some(:known(frame))
     and fitting_base(packed, callee) is some(base)
     and return_of(packed, crash, callee) == caller.address +% 4
     and is_call_at(packed, caller.address)
+    and call_fits(packed, caller.address, callee)
     and caller.sp == base
     and caller.get(:sp) == base
     and (every kept in 1..kept_count {
@@ -79,6 +80,13 @@ spec fn rule_at(packed: Table, address: u32) -> Rule? {
 
 spec fn is_call_at(packed: Table, address: u32) -> Bool {
   machine.position_of(address, packed.code_size) is some(at) and packed.is_call(at)
+}
+
+// Whether there's a call at the address, and it could have led to the frame.
+spec fn call_fits(packed: Table, address: u32, frame: Activation) -> Bool {
+  machine.position_of(address, packed.code_size) is some(call)
+    and machine.position_of(frame.address, packed.code_size) is some(at)
+    and packed.fits(call, at)
 }
 
 spec fn base_rule(packed: Table, call: Activation) -> Base? {

@@ -5,9 +5,10 @@ import ./dump { Dump }
 import ./emulator
 import ./envelope
 import ./machine { Instruction, Position }
+import ./plain_paths { Line, plain_bodies, plain_fits, source_of }
 import ./program { ProgramId }
 import ./rule { Rule }
-import ./samples { one_body }
+import ./samples { build, one_body }
 import ./unwind_table
 
 // Brings an instruction's target into the code, where it does more than make the word illegal.
@@ -75,6 +76,43 @@ test "a walk ends, whatever the rules and the dump say" (
   }
 
   expect backtrace.walk(unwind_table.pack(derived), crash).calls.size <= 8 * (stack.size + 1)
+}
+
+// A crash with the same word all over the stack, and in every register but sp.
+fn flooded(id: ProgramId, at: Int, word: u32) -> Dump {
+  depth = 16
+  var registers = [word; machine.register_count]
+  registers[Int(machine.Register.sp)] = u32(machine.stack_top - 4 * depth)
+  pc = machine.address_of(at)
+  Dump { program: id, cause: :trap, pc, registers, stack: List.filled(depth, word) }
+}
+
+test "whatever a return address holds, its call is shown just if it fits" (lines: [Line; 8]) {
+  loaded = build("start: call .at0 / trap / {source_of(lines)}")
+  packed = unwind_table.from_file(unwind_table.pack(derive.derive(loaded)).to_file())
+  bodies = plain_bodies(loaded.code)
+  for at, studied in bodies {
+    body = studied else continue
+    if packed.lookup(u32(at)) is not :known(_) { continue }
+
+    for call, instruction in loaded.code {
+      returns_to = machine.address_of(call + 1)
+      found = backtrace.walk(packed, flooded(loaded.id, at, returns_to))
+      expect (found.calls.size > 1) == plain_fits(loaded.code, bodies, call, body)
+
+      // Any further caller is at the same call, and would have called the frame that's there.
+      if found.calls.size > 2 {
+        expect bodies[call] is some(own) and plain_fits(loaded.code, bodies, call, own)
+      }
+
+      if found.calls.size == 1 {
+        is_call = instruction.is_call() and bodies[call] is not none
+        fault = if is_call { "follows a call to other code" } else { "doesn't follow a call" }
+        expect found.stop is some(stop)
+          and "{stop}" == "the return address, {machine.word_text(returns_to)}, {fault}"
+      }
+    }
+  }
 }
 
 test "a dump with an impossible cause or size is refused" {

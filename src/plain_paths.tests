@@ -104,3 +104,12 @@ pub fn is_addressed(code: [Instruction], bodies: [Int?], body: Int) -> Bool {
 
   false
 }
+
+// Whether there's a studied call at `call` that fits a frame in the body.
+pub fn plain_fits(code: [Instruction], bodies: [Int?], call: Int, body: Int) -> Bool {
+  bodies[call] is not none and match code[call] {
+    :call(target) => bodies[target] == body
+    :call_register(_) => is_addressed(code, bodies, body)
+    else => false
+  }
+}
