@@ -10,6 +10,8 @@ None.
 4. A backtrace stops at an unknown range, and says why. It never guesses, and never passes off a part of the chain as the whole.
 5. Neighboring rows of a table never have the same rule.
 6. A damaged file, or a table for another program, is refused. No program, table or dump makes deriving or tracing crash or go on forever.
+7. No backtrace shows a caller whose call doesn't fit the frame below it, whatever the dump holds. README.md says when a call fits.
+8. For code that keeps the convention and an intact stack, that check never costs a frame, also through tail jumps, shared code, recursion and `callr`.
 
 ## Other rules
 - The code that's studied is what can be reached from the entry, by calls, jumps and `addr`. The rest is unknown, as is whatever follows a `call` that can never return.
@@ -21,6 +23,7 @@ None.
 - At most four saved copies of one register are remembered at a time.
 - A table's file in which neighboring rows have the same rule is refused as damaged.
 - A table in the first format, which didn't say what each call calls, is refused with exit code 2 and a message that says to derive it again. Programs, dumps and names files have only ever had one format.
+- A return address that follows no studied call "doesn't follow a call". One that follows a call that doesn't fit "follows a call to other code".
 - A backtrace counts as whole only if its last frame's base is the top of the stack.
 - Without `--registers`, more than three frames in a row at one address are folded into one and a count.
 - A command refuses to write over one of its inputs. `run` exits with 0 whether or not the program crashed.
@@ -29,7 +32,7 @@ None.
 - The machine is the one in MACHINE.md. No study of code alone can tell where a computed pointer leads, so the tables take it that code keeps the calling convention there.
 - Once `sp` has moved by a varying amount, the code doesn't show which word a `pop` frees. So a word counts as saved until its own register may have been loaded from it. A function that frees and reuses it sooner gets a false value for that register, as in `push s0 / sub sp, sp, r0 / add sp, sp, r0 / pop r2 / push r1 / move s0, r2`.
 - The highest copy in a frame is taken to be the save, once no saved register has the value. If that word is really an argument or a local, and a callee changes it, the value is false, as in `push s0 / call changes_it / push s0 / set s0, 1`.
-- A function that only might return with `sp` at the wrong offset is trusted, though it breaks the convention. So after a call to `beq r0, r1, .a / push lr / .a: ret`, a backtrace can show a false frame and count as whole.
+- A function that only might return with `sp` at the wrong offset is trusted, though it breaks the convention. So after a call to `beq r0, r1, .a / push lr / .a: ret`, a backtrace can show a false frame and count as whole, if the call that it finds happens to fit.
 - A backtrace stops, truthfully, in these cases, though the stack is intact:
   - `start` jumps to a function that's also called, such as an `exit`. That function is unknown.
   - A function ends in a `callr` that never returns. The one after it is unknown.

@@ -2,7 +2,7 @@
 part backtrace_spec
 
 import ./dump { Dump }
-import ./machine { Register, word_text }
+import ./machine { Position, Register, word_text }
 import ./rule { Base, Frame, Place, Reason, Rule, kept_count, kept_registers, return_address }
 import ./unwind_table { Table }
 
@@ -25,6 +25,7 @@ pub type Stop =
   | impossible_base(u32)
   | return_unavailable
   | not_after_call(u32)
+  | after_other_call(u32)
   | circular
 
 pub Stop is Shown {
@@ -37,6 +38,8 @@ pub Stop is Shown {
       :impossible_base(base) => "the frame's base, {word_text(base)}, doesn't fit the stack"
       :return_unavailable => "the return address can't be recovered"
       :not_after_call(address) => "the return address, {word_text(address)}, doesn't follow a call"
+      :after_other_call(address) =>
+        "the return address, {word_text(address)}, follows a call to other code"
       :circular => "the frames go around in a circle"
     }
   }
@@ -48,7 +51,8 @@ pub fn walk(packed: Table, crash: Dump) -> Backtrace fails WrongTable {
   claim fails == (packed.program != crash.program)
   claim if succeeds { result.calls.size > 0 and is_crash(result.calls[0], crash) }
 
-  // Each caller's address, sp and registers are the ones that its callee's rule and the dump give.
+  // Each caller's address, sp and registers are the ones that its callee's rule and the dump give,
+  // and its call fits that callee.
   claim if succeeds {
     every depth in 1..result.calls.size {
       is_caller(packed, crash, result.calls[depth - 1], result.calls[depth])
@@ -126,7 +130,7 @@ fn find_caller(packed: Table, crash: Dump, call: Activation) -> Caller? fails St
 
   at = machine.position_of(call.address, packed.code_size) else fail :outside_code
   match packed.lookup(at) {
-    :known(frame) => unwind(frame, packed, crash, call)
+    :known(frame) => unwind(frame, at, packed, crash, call)
     :outermost(base) => {
       address = base_address(base, call)
       if address != machine.stack_top { fail :impossible_base(address) }
@@ -136,7 +140,8 @@ fn find_caller(packed: Table, crash: Dump, call: Activation) -> Caller? fails St
   }
 }
 
-fn unwind(frame: Frame, packed: Table, crash: Dump, call: Activation) -> Caller? fails Stop {
+fn unwind(frame: Frame, at: Position, packed: Table, crash: Dump, call: Activation) -> Caller?
+    fails Stop {
   base = base_address(frame.base, call)
   var registers: [u32?; machine.register_count] = [none; machine.register_count]
   var used_stack = false
@@ -153,9 +158,9 @@ fn unwind(frame: Frame, packed: Table, crash: Dump, call: Activation) -> Caller?
   // The caller's rule is the one at its call. The instruction after that may have another rule, or
   // belong to another function if the call never returns.
   address = returns_to -% 4
-  if not (machine.position_of(address, packed.code_size) is some(at) and packed.is_call(at)) {
-    fail :not_after_call(returns_to)
-  }
+  site = machine.position_of(address, packed.code_size) else fail :not_after_call(returns_to)
+  if not packed.is_call(site) { fail :not_after_call(returns_to) }
+  if not packed.fits(site, at) { fail :after_other_call(returns_to) }
 
   registers[Int(Register.sp)] = base
   Caller { call: Activation { address, sp: base, registers }, used_stack }

@@ -73,9 +73,33 @@ test "an overwritten return address isn't followed, even to code" {
 }
 
 test "an overwritten return address that skips frames doesn't pass for the whole chain" {
-  expect chain_from(
-    "push lr / move r2, lr / call g / g: push lr / add r1, sp, r0 / store r2, [r1] / trap"
-  ) == ([8, 0], :impossible_base(0x7fff_fffc))
+  smash = "add r1, sp, r0 / store r2, [r1] / trap"
+  expect chain_from("push lr / move r2, lr / call g / g: push lr / {smash}")
+    == ([8], :after_other_call(0x1_0004))
+
+  // Here start's call does fit, since f has called itself.
+  expect chain_from("push lr / bne r2, r0, .inner / move r2, lr / call f / .inner: {smash}")
+    == ([8, 0], :impossible_base(0x7fff_fffc))
+}
+
+test "a callr only fits a body that a studied addr names" {
+  calls = "push lr / addr r3, g / callr r3 / call h / g: move r2, lr / ret"
+  h = "h: push lr / add r1, sp, r0 / store r2, [r1] / trap"
+  expect chain_from("{calls} / {h}") == ([11], :after_other_call(0x1_0014))
+  expect chain_from("{calls} / {h} / addr r3, h") == ([11], :after_other_call(0x1_0014))
+
+  // The check misses this one: for all that the table knows, the callr could have entered h.
+  expect chain_from("addr r4, h / {calls} / {h}") == ([12, 5, 0], none)
+}
+
+test "a call fits through tail jumps, shared code, switches and a callr" {
+  shared = "g: set r0, 1 / jump tail / h: set r0, 0 / tail: bne r0, r1, .done / trap / .done: ret"
+  expect chain_from("push lr / call g / call h / trap / {shared}") == ([10, 4, 0], none)
+  expect chain_from("push lr / call h / h: jump g / ret / g: trap") == ([6, 3, 0], none)
+  expect chain_from("push lr / call g / trap / g: switch r0, 1 / jump h / ret / h: trap")
+    == ([8, 3, 0], none)
+  expect chain_from("push lr / addr r0, g / callr r0 / trap / h: trap / g: jump h")
+    == ([6, 4, 0], none)
 }
 
 expect chain_from("set r0, 0") == ([3], :outside_code)

@@ -61,6 +61,9 @@ spec fn blocks(stop: Stop, packed: Table, crash: Dump, call: Activation) -> Bool
       and return_of(packed, crash, call) is none
     :not_after_call(address) =>
       return_of(packed, crash, call) == address and not is_call_at(packed, address -% 4)
+    :after_other_call(address) => return_of(packed, crash, call) == address
+      and is_call_at(packed, address -% 4)
+      and not call_fits(packed, address -% 4, call)
     :circular => false
   }
 }
