@@ -233,3 +233,17 @@ test "a call that has already returned isn't shown as a caller" with scenarios {
     }
   })
 }
+
+test "a backtrace that reaches a start which aligns its stack is whole" with scenarios {
+  with_sample(() => {
+    crash_other("start: push r0 / set r0, -16 / and sp, sp, r0 / call main / halt / main: trap")
+    expect run_command("trace b.table b.dump")
+      == CommandResult { stdout: "trap at 0x00010014\n#0  0x00010014\n#1  0x0001000c\n" }
+    expect run_command("lookup b.table 0x1000c").stdout == "outermost\n"
+    expect run_command("show b.table").stdout.contains("\n0x0001000c-0x0001000c  outermost\n")
+    expect run_command("list b.program").stdout
+      .contains("\n  0x0001000c  call 0x00010014               outermost\n")
+    expect run_command("derive b.program -o b.table").stderr
+      .ends_with(" bytes\n1 unknown: no path leads here\n")
+  })
+}
