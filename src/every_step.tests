@@ -217,6 +217,27 @@ fn Writer.reusing_function(edit self, number: Int) {
   @lines.append(replace(edit @cold, []))
 }
 
+// Sets up the stack as start-up code might, and makes the program's first calls. With doubts, its
+// paths may disagree from the label that says so.
+fn Writer.start_up(edit self, has_doubts: Bool) {
+  if has_doubts and @rng.chance(0.2) {
+    @add("{roll} / set r1, 2 / blt r0, r1, paths_disagree99 / push r7 / paths_disagree99:")
+    @add("call f0 / set r0, -16 / and sp, sp, r0 / call f1 / halt")
+    return
+  }
+
+  if @rng.chance(0.2) { @add("move fp, sp") }
+  @add(match @rng.below(5) {
+    0 => "push r0 / set r0, -{8 << @rng.below(4)} / and sp, sp, r0"
+    1 => "{roll} / set r1, 4 / mul r0, r0, r1 / sub sp, sp, r0"
+    2 => "addi r0, sp, -64 / push r0 / pop sp"
+    3 => "set r0, -32768 / set r1, 65536 / mul r0, r0, r1 / addi sp, r0, -256"
+    else => "push r0"
+  })
+
+  @add("call f0 / call f1 / call f2 / halt")
+}
+
 type Mix =
   | plain
   | with_doubts  // Some functions have an unknown range.
@@ -230,7 +251,7 @@ fn generate(seed: u32, mix: Mix) -> Text {
   writer.add("change_argument: store r7, [sp] / ret")
   writer.add("die: trap / start: set r6, 2 / set r7, {seed % 1000}")
   for i, register in saved_registers { writer.add("set {register.name}, {100 + i}") }
-  writer.add("call f0 / call f1 / call f2 / halt")
+  writer.start_up(has_doubts)
   for number in 0..function_count {
     match writer.rng.below(8) {
       0 if has_doubts => writer.doubtful_function(number, :paths_disagree)

@@ -29,8 +29,14 @@ type Step =
 
 type Steps = List<Step> where it.size <= 14
 
-fn source_of(steps: [Step]) -> Text {
-  var source = "start: call f / halt / g: ret / f:"
+// The steps begin at position 3, as a function that's called or as the program's start.
+fn source_of(steps: [Step], is_start: Bool = false) -> Text {
+  var source = if is_start {
+    "halt / halt / g: ret / start:"
+  } else {
+    "start: call f / halt / g: ret / f:"
+  }
+
   for at, step in steps {
     source.add(" / .at{at}: ")
     source.add(match step {
@@ -189,4 +195,19 @@ test "the same holds once a frame has been set up" (steps: Steps, has_frame_regi
   var setup: List<Step> = [:push(:lr), :push(:fp), :push(:s0)]
   if has_frame_register { setup.push(:add(:fp, :sp, 1)) }
   check_steps(setup + steps)
+}
+
+// The start has no caller to find, so it's only unknown where its paths disagree.
+test "the same code is outermost if the program starts in it" (steps: Steps) {
+  called = derive.derive(build(source_of(steps)))
+  started = derive.derive(build(source_of(steps, is_start: true)))
+  for at in 3..=steps.size + 3 {
+    found = started.rule_at(at)
+    match called.rule_at(at) {
+      :known(frame) => expect found == :outermost(frame.base)
+      :unknown(:return_lost) => expect found is :outermost(_) and "{found}".starts_with("base=")
+      :unknown(:base_lost) => expect "{found}" == "outermost"
+      else => expect found == :unknown(:paths_disagree) and found == called.rule_at(at)
+    }
+  }
 }
