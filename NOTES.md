@@ -1,7 +1,7 @@
 # Notes
 
 ## Open questions about the spec
-None.
+- Should a backtrace be whole if `start` has a base that can't be recovered? In `move r1, sp / set r0, -16 / and sp, r1, r0 / call main`, the call's rule is `base=r1+0 outermost`, and `main` is free to overwrite `r1`. An outermost frame that has a base must have it at the top of the stack, so every call is shown, but the backtrace ends in "the frame depends on r1, which can't be recovered", and exits with 1. The alternative is to give such a call the rule `outermost`.
 
 ## Rules that must always hold
 1. Looking up any instruction in the packed table gives exactly the rule that was derived for it.
@@ -17,14 +17,14 @@ None.
 - The code that's studied is what can be reached from the entry, by calls, jumps and `addr`. The rest is unknown, as is whatever follows a `call` that can never return.
 - The base is given from `sp` if possible, then from `fp`, and then from any other register at a fixed distance from it.
 - A value from the function's entry is looked for in a saved register if one still has it, then in the highest word that has it, and then in a scratch register. So a register that's been pushed but not yet changed is `?` if a callee overwrites it without saving it.
-- An instruction is also unknown if no register is at a fixed distance from the base, or if no one place has the return address on every path. A saved register with no such place is only marked `?`.
+- An instruction is also unknown if no register is at a fixed distance from the base, or if no one place has the return address on every path. A saved register with no such place is only marked `?`. But code that only runs in the program's first frame is outermost in both cases, and is only unknown where its paths disagree.
 - While `sp` is at no fixed distance from the frame, a register's saved word is forgotten once the register may have been loaded from it and `sp` may then have risen. Any `pop` or load through that `sp` may be such a load, unless it's of one of the last eight words that were pushed through it.
 - After a call to a function that's seen to return with `sp` at the wrong offset, `sp` isn't trusted. Any other function is taken to keep the convention, even one with an unknown range.
 - At most four saved copies of one register are remembered at a time.
 - A table's file in which neighboring rows have the same rule is refused as damaged.
 - A table in the first format, which didn't say what each call calls, is refused with exit code 2 and a message that says to derive it again. Programs, dumps and names files have only ever had one format.
 - A return address that follows no studied call "doesn't follow a call". One that follows a call that doesn't fit "follows a call to other code".
-- A backtrace counts as whole only if its last frame's base is the top of the stack.
+- A backtrace counts as whole only if its last frame's base is the top of the stack, or that frame is outermost and has no base.
 - Without `--registers`, more than three frames in a row at one address are folded into one and a count.
 - A command refuses to write over one of its inputs. `run` exits with 0 whether or not the program crashed.
 

@@ -59,7 +59,8 @@ pub fn walk(packed: Table, crash: Dump) -> Backtrace fails WrongTable {
     }
   }
 
-  // It counts as whole just if its last frame has no caller, and is based at the top of the stack.
+  // It counts as whole just if its last frame has no caller, and any base that it has is the top of
+  // the stack.
   claim if succeeds {
     (result.stop is none) == begins_chain(packed, crash, result.calls[result.calls.size - 1])
   }
@@ -131,7 +132,8 @@ fn find_caller(packed: Table, crash: Dump, call: Activation) -> Caller? fails St
   at = machine.position_of(call.address, packed.code_size) else fail :outside_code
   match packed.lookup(at) {
     :known(frame) => unwind(frame, at, packed, crash, call)
-    :outermost(base) => {
+    :outermost(none) => none
+    :outermost(some(base)) => {
       address = base_address(base, call)
       if address != machine.stack_top { fail :impossible_base(address) }
       none

@@ -35,6 +35,21 @@ test "a start that calls itself is traced back to the first time" {
     == ([4, 3], none)
 }
 
+test "a start with no base ends the chain, and one with a base has to have it at the top" {
+  align = "set r0, -16 / and sp, sp, r0"
+  expect chain("start: push r0 / {align} / trap") == ([3], none)
+  expect chain("start: set sp, 0 / push r0") == ([1], none)
+  expect chain("start: move fp, sp / {align} / call f / f: trap") == ([4, 3], none)
+
+  // At the call, the base is given from a scratch register, and so can't be checked.
+  expect chain("start: addi r0, sp, -64 / push r0 / pop sp / call f / f: trap")
+    == ([4, 3], :base_unavailable(:r0))
+
+  // f breaks the convention, and returns with another fp.
+  expect chain("start: move fp, sp / {align} / call f / trap / f: addi fp, fp, 4 / ret")
+    == ([4], :impossible_base(0x8000_0004))
+}
+
 test "saved registers are recovered, and scratch and overwritten ones aren't" {
   found = backtrace_of(
     "start: set s0, 1 / set s1, 2 / call f / f: push s0 / set s0, 3 / set s1, 4 / trap"

@@ -26,11 +26,12 @@ spec fn is_caller(packed: Table, crash: Dump, callee: Activation, caller: Activa
     and every register in machine.volatile_registers { caller.get(register) is none }
 }
 
-// The frame is based at the top of the stack, and is the one that the program started in.
+// The frame is the one that the program started in. If it has a base, that's the top of the stack.
 spec fn begins_chain(packed: Table, crash: Dump, call: Activation) -> Bool {
-  fitting_base(packed, call) == machine.stack_top
-    and (rule_at(packed, call.address) is some(:outermost(_))
-      or return_of(packed, crash, call) == machine.exit_address)
+  found = rule_at(packed, call.address)
+  found is some(:outermost(none))
+    or (fitting_base(packed, call) == machine.stack_top
+      and (found is some(:outermost(_)) or return_of(packed, crash, call) == machine.exit_address))
 }
 
 // Whether the stop is true of a backtrace that has come this far.

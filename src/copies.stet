@@ -287,7 +287,12 @@ fn Copies.store(edit self, accessed: i32?, value: Kept?) {
 }
 
 pub fn Copies.rule(self, layout: Layout) -> Rule {
-  claim if layout.anchor is :missing(reason) { result == :unknown(reason) }
+  // An instruction with no base is unknown, unless it's outermost and its paths don't disagree.
+  claim if layout.anchor is :missing(reason) {
+    result
+      == if @is_outermost and reason is :base_lost { :outermost(none) } else { :unknown(reason) }
+  }
+
   claim if result is :known(frame) { layout.anchor == :found(frame.base) }
 
   // Each place in the rule really has its register's value from the function's entry.
@@ -317,6 +322,7 @@ pub fn Copies.rule(self, layout: Layout) -> Rule {
 
   base = match layout.anchor {
     :found(base) => base
+    :missing(:base_lost) if @is_outermost => return :outermost(none)
     :missing(reason) => return :unknown(reason)
   }
 

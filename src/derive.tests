@@ -124,6 +124,17 @@ test "the first frame is outermost, unless its code is also called" {
   expect "{derive(build("start: push lr / call start")).rule_at(1)}" == "base=sp+4 return=[base-4]"
 }
 
+test "a start with no base is outermost, unless it's also called or its paths disagree" {
+  align = "set r0, -16 / and sp, sp, r0"
+  expect derive(build("start: {align} / halt")).rule_at(2) == :outermost(none)
+  expect "{derive(build("start: move fp, sp / {align} / halt")).rule_at(3)}"
+    == "base=fp+0 outermost"
+  expect derive(build("start: {align} / call start")).rule_at(2) == :unknown(:base_lost)
+  expect derive(build("start: {align} / addr r0, start")).rule_at(2) == :unknown(:base_lost)
+  expect derive(build("start: beq r0, r1, .a / push r0 / .a: {align} / halt")).rule_at(4)
+    == :unknown(:paths_disagree)
+}
+
 test "only four saved copies of a register are remembered" {
   five = "push lr / push lr / push lr / push lr / push lr / call g"
   three_gone = "store r0, [sp+16] / store r0, [sp+12] / store r0, [sp+8]"

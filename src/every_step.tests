@@ -230,7 +230,7 @@ fn Writer.start_up(edit self, has_doubts: Bool) {
   @add(match @rng.below(5) {
     0 => "push r0 / set r0, -{8 << @rng.below(4)} / and sp, sp, r0"
     1 => "{roll} / set r1, 4 / mul r0, r0, r1 / sub sp, sp, r0"
-    2 => "addi r0, sp, -64 / push r0 / pop sp"
+    2 => "addi r0, sp, -64 / push r0 / set r0, 0 / pop sp"
     3 => "set r0, -32768 / set r1, 65536 / mul r0, r0, r1 / addi sp, r0, -256"
     else => "push r0"
   })

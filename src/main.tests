@@ -247,3 +247,41 @@ test "a backtrace that reaches a start which aligns its stack is whole" with sce
       .ends_with(" bytes\n1 unknown: no path leads here\n")
   })
 }
+
+test "one program with an aligned start, a callr, a tail jump and a leak" with scenarios {
+  with_sample(() => {
+    crash_other("""
+      start: push r0 / set r0, -16 / and sp, sp, r0 / call main / halt
+      main: push lr / addr r4, wrapper / callr r4 / call job / pop lr / ret
+      wrapper: jump work
+      job: push lr / call leak / call fail / pop lr / ret
+      work: set r1, 1 / ret
+      leak: beq r0, r1, .done / push lr / .done: ret
+      fail: trap
+      """)
+    expect run_command("assemble b.s -o b.program --names b.names") == CommandResult {}
+    expect run_command("trace b.table b.dump --names b.names") == CommandResult {
+      exit_code: 1,
+      stdout: """
+        trap at 0x00010058
+        #0  0x00010058  fail
+        #1  0x00010038  job+0x8
+        stopped at #1: the return address, 0x00010038, follows a call to other code
+
+        """,
+    }
+
+    expect run_command("lookup b.table 0x10038").stdout == "base=sp+4 return=[base-4]\n"
+    expect run_command("lookup b.table 0x1000c").stdout == "outermost\n"
+    expect run_command("run b.program -o early.dump --steps 8").exit_code == 0
+    expect run_command("trace b.table early.dump --names b.names") == CommandResult {
+      stdout: """
+        step limit reached at 0x00010044
+        #0  0x00010044  work
+        #1  0x0001001c  main+0x8
+        #2  0x0001000c  start+0xc
+
+        """,
+    }
+  })
+}

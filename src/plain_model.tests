@@ -205,8 +205,8 @@ test "the same code is outermost if the program starts in it" (steps: Steps) {
     found = started.rule_at(at)
     match called.rule_at(at) {
       :known(frame) => expect found == :outermost(frame.base)
-      :unknown(:return_lost) => expect found is :outermost(_) and "{found}".starts_with("base=")
-      :unknown(:base_lost) => expect "{found}" == "outermost"
+      :unknown(:return_lost) => expect found is :outermost(some(_))
+      :unknown(:base_lost) => expect found == :outermost(none)
       else => expect found == :unknown(:paths_disagree) and found == called.rule_at(at)
     }
   }

@@ -3,7 +3,7 @@ import ./machine { Register }
 
 pub type Rule =
   | known(Frame)
-  | outermost(Base)  // The frame that the program started in, which has no caller.
+  | outermost(Base?)  // The frame that the program started in. It has no caller, so needs no base.
   | unknown(Reason)
 
 pub data Frame { base: Base, places: [Place; kept_count] }
@@ -34,7 +34,8 @@ pub Rule is Shown {
   fn text(self) -> Text {
     match self {
       :known(frame) => frame_text(frame)
-      :outermost(base) => "{base_text(base)} outermost"
+      :outermost(some(base)) => "{base_text(base)} outermost"
+      :outermost(none) => "outermost"
       :unknown(reason) => "unknown: {reason.description}"
     }
   }

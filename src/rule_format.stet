@@ -5,6 +5,7 @@
 //   2  known      The same, and then a byte with a bit for each kept register that has moved, and
 //                 those registers' places: 0 to 15 for a register, 16 if it's lost, or 17 plus an
 //                 offset's zigzag code.
+//   3  baseless   It's outermost, and has no base. The low bits are 0.
 //
 // Offsets are zigzag LEB128, and places are LEB128.
 import cursor { Cursor }
@@ -13,7 +14,7 @@ import ./envelope { BadFile }
 import ./machine { Register }
 import ./rule { Base, Frame, Place, Reason, Rule, kept_count, kept_registers }
 
-type Kind = unknown | outermost | known
+type Kind = unknown | outermost | known | baseless
 
 const lost_place = 16
 const first_stack_place = 17
@@ -23,7 +24,8 @@ pub fn write(rule: Rule, edit output: List<u8>) {
 
   match rule {
     :unknown(reason) => output.push(u8(Int(Kind.unknown) * 16 + Int(reason)))
-    :outermost(base) => write_base(:outermost, base, edit output)
+    :outermost(some(base)) => write_base(:outermost, base, edit output)
+    :outermost(none) => output.push(u8(Int(Kind.baseless) * 16))
     :known(frame) => {
       write_base(:known, frame.base, edit output)
       write_places(frame.places, edit output)
@@ -48,6 +50,7 @@ pub fn read_rule(edit input: Cursor) -> Rule {
       base = Base { register, offset: read_offset(edit input) }
       :known(Frame { base, places: read_places(edit input) })
     }
+    :baseless => if first % 16 == 0 { :outermost(none) } else { fail BadFile.damaged }
   }
 }
 
@@ -145,7 +148,8 @@ fn to_offset(zigzag: u64) -> i32 { i32.of(leb128.from_zigzag(zigzag)) else fail 
 pub spec fn rule_bytes(rule: Rule) -> List<u8> {
   match rule {
     :unknown(reason) => [u8(Int(reason))]
-    :outermost(base) => [u8(16 + Int(base.register))] + offset_bytes(base.offset)
+    :outermost(some(base)) => [u8(16 + Int(base.register))] + offset_bytes(base.offset)
+    :outermost(none) => [48]
     :known(frame) => [u8(32 + Int(frame.base.register))]
       + offset_bytes(frame.base.offset)
       + places_bytes(frame.places)
@@ -191,4 +195,10 @@ test "a rule reads back as it was written" (rule: Rule) {
   write(rule, edit file)
   var input = cursor.new(file)
   expect read_rule(edit input) == rule and input.is_at_end()
+}
+
+test "a first byte that no rule has is refused" {
+  file = [each(u8(0x04), 0x31, 0x3f, 0x40)]
+  var input = cursor.new(file)
+  expect read_rule(edit input) fails BadFile.damaged
 }
