@@ -55,6 +55,16 @@ fn read_table(edit input: Cursor) -> Table {
   rules = read_rules(edit input)
   calls = positions.read_set(edit input, code_size)
   call_targets = numbers.read_list(edit input, calls.size(), u32(code_size + 1))
+  prove every written: Table {
+    if old input.rest == table_bytes(written) {
+      (id, code_size) == (written.program, written.code_size)
+        and rules == written.rules
+        and calls == written.calls
+        and call_targets == written.call_targets
+        and input.rest == bytes_after_calls(written)
+    }
+  }
+
   bodies = runs.read_runs(edit input, code_size, u32(code_size))
   addressed = positions.read_set(edit input, code_size)
   rule_numbers = runs.read_runs(edit input, code_size, u32(rules.size))
@@ -136,7 +146,11 @@ spec fn table_bytes(packed: Table) -> List<u8> {
     + rules_bytes(packed.rules)
     + packed.calls.bytes()
     + numbers.list_bytes(packed.call_targets, u32(packed.code_size + 1))
-    + packed.bodies.bytes(u32(packed.code_size))
+    + bytes_after_calls(packed)
+}
+
+spec fn bytes_after_calls(packed: Table) -> List<u8> {
+  packed.bodies.bytes(u32(packed.code_size))
     + packed.addressed.bytes()
     + packed.rule_numbers.bytes(u32(packed.rules.size))
 }
