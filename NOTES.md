@@ -24,7 +24,7 @@
 - A table's file in which neighboring rows have the same rule is refused as damaged.
 - A table in the first format, which didn't say what each call calls, is refused with exit code 2 and a message that says to derive it again. Programs, dumps and names files have only ever had one format.
 - A return address that follows no studied call "doesn't follow a call". One that follows a call that doesn't fit "follows a call to other code".
-- A backtrace counts as whole only if its last frame's base is the top of the stack, or that frame is outermost and has no base.
+- A backtrace counts as whole only if its last frame's base is the top of the stack, or that frame is outermost and has no base. Then nothing shows whether an overwritten return address, whose call fits, has skipped some frames.
 - Without `--registers`, more than three frames in a row at one address are folded into one and a count.
 - A command refuses to write over one of its inputs. `run` exits with 0 whether or not the program crashed.
 
