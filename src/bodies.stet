@@ -79,10 +79,6 @@ fn number_bodies(take joined: UnionFind, is_studied: [Bool]) -> List<u32> {
   var numbers = List.filled(is_studied.size, u32(0)), number = u32(0)
   for at in 0..is_studied.size {
     invariant joined.has_same_roots(old joined) and number <= at
-    invariant numbers.size == is_studied.size and every done in 0..at {
-      numbers[done] <= done
-        and if is_studied[done] { numbers[done] == (old joined).smallest_in_set(done) }
-    }
 
     if is_studied[at] { number = u32(joined.find(at)) }
     numbers[at] = number

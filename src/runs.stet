@@ -38,9 +38,6 @@ pub fn Runs.new(all: [u32]) -> Runs {
     // They give each instruction before this one its own number.
     invariant covers(starts, kept, all, at)
 
-    invariant every earlier in kept { all.has(earlier) }
-    invariant every run in 1..kept.size { kept[run - 1] != kept[run] }
-
     if kept.last() != number {
       starts.push(u32(at))
       kept.push(number)
@@ -48,6 +45,8 @@ pub fn Runs.new(all: [u32]) -> Runs {
   }
 
   runs = Runs { starts: PositionSet(starts, all.size), numbers: kept }
+
+  // Searching the set of starts finds the same run that `covers` speaks of.
   prove every at: Position {
     if at < all.size { runs.get(at) == all[at] }
   } by {
