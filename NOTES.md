@@ -1,7 +1,7 @@
 # Notes
 
 ## Open questions about the spec
-- Should a backtrace be whole if `start` has a base that can't be recovered? In `move r1, sp / set r0, -16 / and sp, r1, r0 / call main`, the call's rule is `base=r1+0 outermost`, and `main` is free to overwrite `r1`. An outermost frame that has a base must have it at the top of the stack, so every call is shown, but the backtrace ends in "the frame depends on r1, which can't be recovered", and exits with 1. The alternative is to give such a call the rule `outermost`.
+None.
 
 ## Rules that must always hold
 1. Looking up any instruction in the packed table gives exactly the rule that was derived for it.
@@ -12,6 +12,9 @@
 6. A damaged file, or a table for another program, is refused. No program, table or dump makes deriving or tracing crash or go on forever.
 7. No backtrace shows a caller whose call doesn't fit the frame below it, whatever the dump holds. README.md says when a call fits.
 8. For code that keeps the convention and an intact stack, that check never costs a frame, also through tail jumps, shared code, recursion and `callr`.
+9. Every file that `triage` is given is a usable table, a dump in exactly one group, or listed as skipped, and their order never changes the report.
+10. Dumps share a group just if their program, cause, outline and ending are the same.
+11. In a report, a backtrace that stopped or was cut never looks whole.
 
 ## Other rules
 - The code that's studied is what can be reached from the entry, by calls, jumps and `addr`. The rest is unknown, as is whatever follows a `call` that can never return.
@@ -24,9 +27,14 @@
 - A table's file in which neighboring rows have the same rule is refused as damaged.
 - A table in the first format, which didn't say what each call calls, is refused with exit code 2 and a message that says to derive it again. Programs, dumps and names files have only ever had one format.
 - A return address that follows no studied call "doesn't follow a call". One that follows a call that doesn't fit "follows a call to other code".
-- A backtrace counts as whole only if its last frame's base is the top of the stack, or that frame is outermost and has no base. Then nothing shows whether an overwritten return address, whose call fits, has skipped some frames.
+- A backtrace counts as whole only if its last frame's base is the top of the stack, or that frame is outermost and has no base that can be recovered. Then nothing shows whether an overwritten return address, whose call fits, has skipped some frames.
 - Without `--registers`, more than three frames in a row at one address are folded into one and a count.
 - A command refuses to write over one of its inputs. `run` exits with 0 whether or not the program crashed.
+- `triage` compares paths by their bytes, so `a.dump` and `./a.dump` are two dumps. It prints those bytes unchanged, even control characters.
+- `triage` only reads the names beside a table that traces some dump. Anything that's there and can't be read, such as a folder, is a bad names file. If several are bad, it refuses the one whose table is first. A names file that's given as a FILE is skipped like any other text.
+- A second usable table for a program is neither used nor skipped. A damaged dump is skipped as damaged, whether or not its program has a table.
+- `triage` with no file is a mistake in the command line, and prints no report.
+- `triage` keeps in memory one table for each program, one outline for each group, and any dump that came through a pipe.
 
 ### Accepted limits
 - The machine is the one in MACHINE.md. No study of code alone can tell where a computed pointer leads, so the tables take it that code keeps the calling convention there.
