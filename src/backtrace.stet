@@ -59,8 +59,8 @@ pub fn walk(packed: Table, crash: Dump) -> Backtrace fails WrongTable {
     }
   }
 
-  // It counts as whole just if its last frame has no caller, and any base that it has is the top of
-  // the stack.
+  // It counts as whole just if its last frame has no caller, and any base that can be recovered for
+  // it is the top of the stack.
   claim if succeeds {
     (result.stop is none) == begins_chain(packed, crash, result.calls[result.calls.size - 1])
   }
@@ -134,6 +134,9 @@ fn find_caller(packed: Table, crash: Dump, call: Activation) -> Caller? fails St
     :known(frame) => unwind(frame, at, packed, crash, call)
     :outermost(none) => none
     :outermost(some(base)) => {
+      // A callee is free to overwrite a scratch register that the base is given from.
+      if call.get(base.register) is none { return none }
+
       address = base_address(base, call)
       if address != machine.stack_top { fail :impossible_base(address) }
       none

@@ -35,15 +35,19 @@ test "a start that calls itself is traced back to the first time" {
     == ([4, 3], none)
 }
 
-test "a start with no base ends the chain, and one with a base has to have it at the top" {
+test "a start ends the chain, but a base that can be recovered has to be at the top" {
   align = "set r0, -16 / and sp, sp, r0"
   expect chain("start: push r0 / {align} / trap") == ([3], none)
   expect chain("start: set sp, 0 / push r0") == ([1], none)
   expect chain("start: move fp, sp / {align} / call f / f: trap") == ([4, 3], none)
 
   // At the call, the base is given from a scratch register, and so can't be checked.
-  expect chain("start: addi r0, sp, -64 / push r0 / pop sp / call f / f: trap")
-    == ([4, 3], :base_unavailable(:r0))
+  expect chain("start: addi r0, sp, -64 / push r0 / pop sp / call f / f: trap") == ([4, 3], none)
+  expect chain("start: move r1, sp / set r0, -16 / and sp, r1, r0 / call f / f: trap")
+    == ([4, 3], none)
+
+  // Here it's given from a saved register that f has lost.
+  expect chain("start: move fp, sp / {align} / call f / f: set fp, 0 / trap") == ([5, 3], none)
 
   // f breaks the convention, and returns with another fp.
   expect chain("start: move fp, sp / {align} / call f / trap / f: addi fp, fp, 4 / ret")

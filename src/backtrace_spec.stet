@@ -26,10 +26,11 @@ spec fn is_caller(packed: Table, crash: Dump, callee: Activation, caller: Activa
     and every register in machine.volatile_registers { caller.get(register) is none }
 }
 
-// The frame is the one that the program started in. If it has a base, that's the top of the stack.
+// The frame is the one that the program started in. If it has a base that can be recovered, that's
+// the top of the stack.
 spec fn begins_chain(packed: Table, crash: Dump, call: Activation) -> Bool {
   found = rule_at(packed, call.address)
-  found is some(:outermost(none))
+  (found is some(:outermost(_)) and base_of(packed, call) is none)
     or (fitting_base(packed, call) == machine.stack_top
       and (found is some(:outermost(_)) or return_of(packed, crash, call) == machine.exit_address))
 }
@@ -51,8 +52,8 @@ spec fn blocks(stop: Stop, packed: Table, crash: Dump, call: Activation) -> Bool
   match stop {
     :outside_code => found is none
     :unknown(reason) => found == :unknown(reason)
-    :base_unavailable(register) => base_rule(packed, call) is some(base)
-      and base.register == register
+    :base_unavailable(register) => found is some(:known(frame))
+      and frame.base.register == register
       and call.get(register) is none
     :impossible_base(base) => base_of(packed, call) == base
       and (fitting_base(packed, call) is none

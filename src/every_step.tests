@@ -227,11 +227,12 @@ fn Writer.start_up(edit self, has_doubts: Bool) {
   }
 
   if @rng.chance(0.2) { @add("move fp, sp") }
-  @add(match @rng.below(5) {
+  @add(match @rng.below(6) {
     0 => "push r0 / set r0, -{8 << @rng.below(4)} / and sp, sp, r0"
     1 => "{roll} / set r1, 4 / mul r0, r0, r1 / sub sp, sp, r0"
     2 => "addi r0, sp, -64 / push r0 / set r0, 0 / pop sp"
     3 => "set r0, -32768 / set r1, 65536 / mul r0, r0, r1 / addi sp, r0, -256"
+    4 => "move r1, sp / set r0, -16 / and sp, r1, r0"
     else => "push r0"
   })
 

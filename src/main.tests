@@ -248,6 +248,15 @@ test "a backtrace that reaches a start which aligns its stack is whole" with sce
   })
 }
 
+test "a backtrace that reaches a start whose base can't be recovered is whole" with scenarios {
+  with_sample(() => {
+    crash_other("start: move r1, sp / set r0, -16 / and sp, r1, r0 / call main / halt / main: trap")
+    expect run_command("lookup b.table 0x1000c").stdout == "base=r1+0 outermost\n"
+    expect run_command("trace b.table b.dump")
+      == CommandResult { stdout: "trap at 0x00010014\n#0  0x00010014\n#1  0x0001000c\n" }
+  })
+}
+
 test "one program with an aligned start, a callr, a tail jump and a leak" with scenarios {
   with_sample(() => {
     crash_other("""
