@@ -1,9 +1,10 @@
 // The text that the commands print.
-import ./backtrace { Activation, Backtrace }
+import ./backtrace { Activation, Backtrace, Stop }
 import ./derive { Derived }
 import ./dump { Dump }
 import ./machine { Instruction, Position, Register, address_of, word_text }
 import ./names { Names }
+import ./outline { Outline }
 import ./program { Program }
 import ./rule { Reason, signed_text }
 import ./unwind_table { Table }
@@ -60,8 +61,7 @@ pub fn write_backtrace<E>(
   for same in found.calls.chunks_by(call => call.address) {
     is_folded = not shows_registers and same.size > max_repeats_shown
     for i, call in if is_folded { same[..1] } else { same } {
-      name = names.describe(call.address).map(text => "  {text}") else ""
-      write("{"#{depth + i}".pad_end(3)} {word_text(call.address)}{name}\n")
+      write(frame_line(depth + i, call.address, names))
       if shows_registers { write("    {registers_text(call)}\n") }
     }
 
@@ -72,8 +72,35 @@ pub fn write_backtrace<E>(
     depth += same.size
   }
 
-  if found.stop is some(stop) { write("stopped at #{depth - 1}: {stop}\n") }
+  if found.stop is some(stop) { write(stop_line(depth - 1, stop)) }
 }
+
+pub fn write_outline<E>(shown: Outline, names: Names, write: fn(Str) fails E) {
+  var next = 0
+  for entry in shown.entries {
+    write(repeats_line(entry.depth - next))
+    write(frame_line(entry.depth, entry.address, names))
+    next = entry.depth + 1
+  }
+
+  last_repeats = repeats_line(shown.frame_count - next)
+  write(match shown.ending {
+    :whole => last_repeats
+    :stopped(stop) => last_repeats + stop_line(shown.frame_count - 1, stop)
+    :cut => "    ... more frames\n"
+  })
+}
+
+fn frame_line(depth: Int, address: u32, names: Names) -> Text {
+  name = names.describe(address).map(text => "  {text}") else ""
+  "{"#{depth}".pad_end(3)} {word_text(address)}{name}\n"
+}
+
+fn repeats_line(count: Int) -> Text {
+  if count == 0 { "" } else { "    ... {count.with_noun("repeated frame")}\n" }
+}
+
+fn stop_line(depth: Int, stop: Stop) -> Text { "stopped at #{depth}: {stop}\n" }
 
 const shown_registers: [Register; 7] = [:sp, :fp, :s0, :s1, :s2, :s3, :s4]
 

@@ -1,5 +1,6 @@
 // Helpers that several modules' tests share.
 import ./assembler
+import ./backtrace { Activation, Backtrace, Stop }
 import ./bodies { Bodies }
 import ./program { Program }
 
@@ -12,4 +13,10 @@ pub fn build(source: Str) -> Program {
 // For a table that's made by hand. Every call fits every frame.
 pub fn one_body(code_size: Size) -> Bodies {
   Bodies { numbers: List.filled(code_size, 0), addressed: [0] }
+}
+
+// A backtrace with a frame at each address, and no registers.
+pub fn backtrace_at(addresses: [u32], stop: Stop? = none) -> Backtrace {
+  calls = addresses.map(address => Activation { address, sp: 0, registers: [none; 16] })
+  Backtrace { calls, stop }
 }
