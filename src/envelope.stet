@@ -24,8 +24,14 @@ pub BadFile is Shown {
 // Tables began with this before they said what each call calls.
 const outdated_table_magic = "TRNU"
 
-const magic_size = 4
+pub const magic_size = 4
 const checksum_size = 4
+
+// The kind that a file says it is, by its first bytes. It may still be damaged or outdated.
+pub fn kind_of(start: [u8]) -> Kind? {
+  if start.starts_with(outdated_table_magic) { return :unwind_table }
+  Kind.all.first_where(kind => start.starts_with(kind.magic))
+}
 
 pub fn seal(kind: Kind, contents: [u8]) -> List<u8> {
   claim is_sealed(result, kind, contents)

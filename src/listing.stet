@@ -5,6 +5,7 @@ import ./dump { Dump }
 import ./machine { Instruction, Position, Register, address_of, word_text }
 import ./names { Names }
 import ./outline { Outline }
+import ./pile { Group, Pile }
 import ./program { Program }
 import ./rule { Reason, signed_text }
 import ./unwind_table { Table }
@@ -89,6 +90,36 @@ pub fn write_outline<E>(shown: Outline, names: Names, write: fn(Str) fails E) {
     :stopped(stop) => last_repeats + stop_line(shown.frame_count - 1, stop)
     :cut => "    ... more frames\n"
   })
+}
+
+// This writes bytes, since a path needn't be UTF-8.
+pub fn write_report<E>(pile: Pile, lists_all: Bool, write: fn([u8]) fails E) {
+  groups = pile.ranked_groups()
+  for group in groups { write_group(group, Names.empty(), lists_all, write) }
+
+  skipped = pile.skipped_files()
+  for file in skipped { write(concat(["skipped ", file.path, ": {file.reason}\n"])) }
+
+  dump_count = groups.sum(group => group.dumps.size)
+  write("{dump_count.with_noun("dump")} in {groups.size.with_noun("group")}, ")
+  write("{skipped.size.with_noun("file")} skipped\n")
+}
+
+const max_dumps_listed = 3
+
+fn write_group<E>(group: Group, names: Names, lists_all: Bool, write: fn([u8]) fails E) {
+  count = group.dumps.size
+  write(concat([
+    "{count.with_noun("dump")} of ",
+    group.table_path,
+    ": {group.cause.description}\n",
+  ]))
+  write_outline(group.first, names, text => write(text))
+
+  listed = group.dumps.first_items(if lists_all { count } else { max_dumps_listed })
+  for path in listed { write(concat(["in ", path, "\n"])) }
+  if listed.size < count { write("and {(count - listed.size).with_commas()} more\n") }
+  write("\n")
 }
 
 fn frame_line(depth: Int, address: u32, names: Names) -> Text {

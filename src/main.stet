@@ -11,8 +11,10 @@ import ./envelope { BadFile }
 import ./listing
 import ./machine
 import ./names { Names }
+import ./outline { Limit }
+import ./pile { FilePath, Pile }
 import ./program
-import ./unwind_table
+import ./unwind_table { Table }
 
 // Derives unwind tables from the Tern machine's code, and prints backtraces from its crash dumps.
 type Command =
@@ -23,6 +25,9 @@ type Command =
   | show(table: cli.File, Naming)  // print a table's rows
   | lookup(table: cli.File, address: Text)  // print the rule at one address
   | trace(table: cli.File, dump: cli.File, Trace)  // print a dump's chain of calls
+  | triage(files: Files, Triage)  // sort dumps into groups of equal crashes, given their tables
+
+type Files = List<cli.File> where it.size > 0
 
 data Assemble {
   out: cli.File,     // where to write the program
@@ -47,12 +52,18 @@ data Trace {
   registers: Bool,   // print each frame's sp and saved registers
 }
 
+data Triage {
+  depth: Limit?,  // compare and print only the first N different addresses
+  all: Bool,      // list every dump of a group
+}
+
 Command is cli.Cli
 Assemble is cli.Cli { out as "-o --out PROGRAM", names as "--names NAMES" }
 Run is cli.Cli { out as "-o --out DUMP", steps as "--steps N" }
 Derive is cli.Cli { out as "-o --out TABLE" }
 Naming is cli.Cli { names as "--names NAMES" }
 Trace is cli.Cli { names as "--names NAMES", registers as "-r --registers" }
+Triage is cli.Cli { depth as "--depth N", all as "--all" }
 
 const stopped_early: u8 = 1
 const failed: u8 = 2
@@ -81,6 +92,7 @@ fn dispatch(command: Command) -> u8 {
     :show(file, options) => show(file, options)
     :lookup(file, address) => lookup(file, address)
     :trace(table_file, dump_file, options) => return print_backtrace(table_file, dump_file, options)
+    :triage(files, options) => return triage(files, options)
   }
 
   0
@@ -150,6 +162,58 @@ fn print_backtrace(table_file: cli.File, dump_file: cli.File, options: Trace) ->
   if found.stop is none { 0 } else { stopped_early }
 }
 
+fn triage(given: [cli.File], options: Triage) -> u8 {
+  var files = given.sorted_by(path_of)
+  files.dedup_by(path_of)
+
+  pile = read_pile(files, options.depth)
+  io.with_stdout(add => listing.write_report(pile, options.all, add))
+
+  if not pile.skipped_files().is_empty() { return failed }
+  if pile.has_early_stop { stopped_early } else { 0 }
+}
+
+fn path_of(file: cli.File) -> FilePath { file.setting().exact_bytes() }
+
+// A dump may come before its table, so the dumps are left until last, and then read one at a time.
+fn read_pile(files: [cli.File], limit: Limit?) -> Pile {
+  var sorted = Pile(limit), dumps = List<(cli.File, List<u8>?)>()
+  for file in files {
+    use_or_skip(edit sorted, file, (edit pile, path) => {
+      var input = io.reader(file.path())
+      _ = input.fill(envelope.magic_size)
+      match envelope.kind_of(input.buffered()) {
+        some(:unwind_table) => pile.add_table(path, unwind_table.from_file(input.read_all()))
+
+        // A pipe can't be read again, so its contents are kept.
+        some(:dump) =>
+          dumps.push((file, if input.size() is none { input.read_all() } else { none }))
+        some(:program) | none => pile.skip(path, "it isn't a table or a crash dump")
+      }
+    })
+  }
+
+  for (file, piped) in take dumps {
+    use_or_skip(edit sorted, file, (edit pile, path) => {
+      pile.add_dump(path, dump.from_file(piped else read_all(file)))
+    })
+  }
+
+  sorted
+}
+
+fn use_or_skip(edit pile: Pile, file: cli.File, use: fn(edit Pile, [u8]) fails BadFile | io.Error) {
+  path = path_of(file)
+  use(edit pile, path) catch e {
+    pile.skip(path, match e {
+      BadFile(fault) => "{fault}"
+      io.Error(error) => "{error.reason}"
+    })
+  }
+}
+
+fn read_all(file: cli.File) -> List<u8> { io.reader(file.path()).read_all() }
+
 fn load_names(named: cli.File?) -> Names {
   file = named else return Names.empty()
   text = io.read_text(file.path())
@@ -157,7 +221,7 @@ fn load_names(named: cli.File?) -> Names {
 }
 
 fn load<T: Owned>(file: cli.File, parse: fn([u8]) -> T fails BadFile) -> T {
-  contents = io.reader(file.path()).read_all()
+  contents = read_all(file)
   parse(contents) catch e { fail refusal(file, "{e}") }
 }
 

@@ -1,6 +1,6 @@
 // These tests run the real main on a simulated machine.
 import codec
-import server/scenarios { CommandResult, read_file, run_command, write_file }
+import server/scenarios { CommandResult, read_file, read_file_bytes, run_command, write_file }
 
 const sample = """
   start:
@@ -292,5 +292,126 @@ test "one program with an aligned start, a callr, a tail jump and a leak" with s
 
         """,
     }
+  })
+}
+
+// Makes app.program, app.table, and three dumps. b.dump and c.dump differ in how deep they recurse.
+fn with_pile(scene: fn()) {
+  source = """
+    start: move r1, sp / set r0, -16 / and sp, r1, r0 / call main / halt
+    main: push lr / set r2, 4 / call even / call sloppy / pop lr / ret
+    even: push lr / call tick / beq r2, r3, .done / call odd / .done: pop lr / ret
+    odd: push lr / call even / pop lr / ret
+    sloppy: push lr / beq r2, r3, .go / push r2 / .go: call tick / trap
+    tick: addi r2, r2, -1 / ret
+    """
+  scenarios.run(main, autostart: false, files: [("app.s", source.replace("/", "\n"))], () => {
+    expect run_command("assemble app.s -o app.program").exit_code == 0
+    expect run_command("derive app.program -o app.table").exit_code == 0
+    for (name, steps) in [("a", 54), ("b", 33), ("c", 17)] {
+      expect run_command("run app.program -o {name}.dump --steps {steps}").exit_code == 0
+    }
+
+    scene()
+  })
+}
+
+fn contents_of(path: Str) -> List<u8> { read_file_bytes(path) else panic("there's no such file") }
+
+test "triage prints each group's first outline" with scenarios {
+  with_pile(() => {
+    expect run_command("triage c.dump a.dump app.table b.dump c.dump") == CommandResult {
+      exit_code: 1,
+      stdout: """
+        2 dumps of app.table: step limit reached
+        #0  0x00010068
+        #1  0x00010030
+        #2  0x00010048
+        #3  0x00010038
+            ... 4 repeated frames
+        #8  0x0001001c
+        #9  0x0001000c
+        in b.dump
+        in c.dump
+
+        1 dump of app.table: step limit reached
+        #0  0x00010068
+        #1  0x00010060
+        stopped at #1: paths disagree about the frame
+        in a.dump
+
+        3 dumps in 2 groups, 0 files skipped
+
+        """,
+    }
+
+    expect run_command("triage app.table b.dump c.dump").exit_code == 0
+  })
+}
+
+test "triage lists three dumps of a group, unless it's asked for all" with scenarios {
+  with_pile(() => {
+    write_file("D", contents_of("b.dump"))
+    command = "triage app.table b.dump ./b.dump c.dump D --depth 1"
+    start = "4 dumps of app.table: step limit reached\n#0  0x00010068\n    ... more frames\n"
+      + "in ./b.dump\nin D\nin b.dump\n"
+    end = "\n4 dumps in 1 group, 0 files skipped\n"
+    expect run_command(command) == CommandResult { stdout: "{start}and 1 more\n{end}" }
+    expect run_command("{command} --all") == CommandResult { stdout: "{start}in c.dump\n{end}" }
+  })
+}
+
+test "triage skips a program, and a dump that has no table" with scenarios {
+  with_pile(() => {
+    expect run_command("triage b.dump app.program") == CommandResult {
+      exit_code: 2,
+      stdout: """
+        skipped app.program: it isn't a table or a crash dump
+        skipped b.dump: no table for its program
+        0 dumps in 0 groups, 2 files skipped
+
+        """,
+    }
+  })
+}
+
+test "triage goes on past files that it can't use, to the first usable table" with scenarios {
+  with_pile(() => {
+    write_file("1", contents_of("a.dump")[..40])
+    write_file("2", contents_of("app.table")[..40])
+    write_file("3", codec.from_hex(first_version[1].1) else panic("it's in hexadecimal"))
+    write_file("4", "")
+    write_file("5/file", "")
+    write_file("7", contents_of("app.table"))
+    expect run_command("triage app.table a.dump 7 6 5 4 3 2 1 6 --depth 1") == CommandResult {
+      exit_code: 2,
+      stdout: """
+        1 dump of 7: step limit reached
+        #0  0x00010068
+            ... more frames
+        in a.dump
+
+        skipped 1: it's damaged or incomplete
+        skipped 2: it's damaged or incomplete
+        skipped 3: an older version wrote this table, so derive it again
+        skipped 4: it isn't a table or a crash dump
+        skipped 5: it's a folder
+        skipped 6: no such file or folder
+        1 dump in 1 group, 6 files skipped
+
+        """,
+    }
+  })
+}
+
+test "triage needs a file and a depth of at least 1, but no dump" with scenarios {
+  with_pile(() => {
+    for command in ["triage", "triage app.table b.dump --depth 0"] {
+      result = run_command(command)
+      expect result.exit_code == 2 and result.stdout == ""
+    }
+
+    expect run_command("triage app.table")
+      == CommandResult { stdout: "0 dumps in 0 groups, 0 files skipped\n" }
   })
 }
