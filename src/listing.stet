@@ -5,7 +5,7 @@ import ./dump { Dump }
 import ./machine { Instruction, Position, Register, address_of, word_text }
 import ./names { Names }
 import ./outline { Outline }
-import ./pile { Group, Pile }
+import ./pile { FilePath, Group, Pile }
 import ./program { Program }
 import ./rule { Reason, signed_text }
 import ./unwind_table { Table }
@@ -92,10 +92,18 @@ pub fn write_outline<E>(shown: Outline, names: Names, write: fn(Str) fails E) {
   })
 }
 
-// This writes bytes, since a path needn't be UTF-8.
-pub fn write_report<E>(pile: Pile, lists_all: Bool, write: fn([u8]) fails E) {
+// `labels` has the names for each table that was used. This writes bytes, since a path needn't be
+// UTF-8.
+pub fn write_report<E>(
+  pile: Pile,
+  labels: Map<FilePath, Names>,
+  lists_all: Bool,
+  write: fn([u8]) fails E,
+) {
   groups = pile.ranked_groups()
-  for group in groups { write_group(group, Names.empty(), lists_all, write) }
+  for group in groups {
+    write_group(group, labels[group.table_path], lists_all, write)
+  }
 
   skipped = pile.skipped_files()
   for file in skipped { write(concat(["skipped ", file.path, ": {file.reason}\n"])) }

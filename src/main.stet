@@ -167,7 +167,13 @@ fn triage(given: [cli.File], options: Triage) -> u8 {
   files.dedup_by(path_of)
 
   pile = read_pile(files, options.depth)
-  io.with_stdout(add => listing.write_report(pile, options.all, add))
+  used = pile.used_tables()
+  var labels = Map<FilePath, Names>()
+  for file in files {
+    if used.has(path_of(file)) { labels[path_of(file)] = names_beside(file) }
+  }
+
+  io.with_stdout(add => listing.write_report(pile, labels, options.all, add))
 
   if not pile.skipped_files().is_empty() { return failed }
   if pile.has_early_stop { stopped_early } else { 0 }
@@ -216,8 +222,26 @@ fn read_all(file: cli.File) -> List<u8> { io.reader(file.path()).read_all() }
 
 fn load_names(named: cli.File?) -> Names {
   file = named else return Names.empty()
-  text = io.read_text(file.path())
-  names.from_file(text) catch e { fail refusal(file, "{e}") }
+  read_names(file.path(), file.text())
+}
+
+fn names_beside(table_file: cli.File) -> Names {
+  stem = table_file.text().strip_suffix(".table") else return Names.empty()
+  given = table_file.setting()
+
+  // To `with_extension`, a file that's called just ".table" has no extension to replace.
+  path: Path = if stem.is_empty() or stem.ends_with("/") {
+    "{given.parent_folder()}/.names"
+  } else {
+    "{given.with_extension("names") else panic("the table's path ends in a name")}"
+  }
+
+  read_names(path, "{stem}.names") catch io.Error { reason: :missing, .. } { Names.empty() }
+}
+
+fn read_names(path: Path, shown_path: Str) -> Names {
+  text = io.read_text(path)
+  names.from_file(text) catch e { fail Refusal { message: "{shown_path}: {e}" } }
 }
 
 fn load<T: Owned>(file: cli.File, parse: fn([u8]) -> T fails BadFile) -> T {

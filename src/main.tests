@@ -295,7 +295,8 @@ test "one program with an aligned start, a callr, a tail jump and a leak" with s
   })
 }
 
-// Makes app.program, app.table, and three dumps. b.dump and c.dump differ in how deep they recurse.
+// Makes app.program, app.names, app.table and three dumps. b.dump and c.dump only differ in how
+// deep they recurse.
 fn with_pile(scene: fn()) {
   source = """
     start: move r1, sp / set r0, -16 / and sp, r1, r0 / call main / halt
@@ -306,7 +307,7 @@ fn with_pile(scene: fn()) {
     tick: addi r2, r2, -1 / ret
     """
   scenarios.run(main, autostart: false, files: [("app.s", source.replace("/", "\n"))], () => {
-    expect run_command("assemble app.s -o app.program").exit_code == 0
+    expect run_command("assemble app.s -o app.program --names app.names").exit_code == 0
     expect run_command("derive app.program -o app.table").exit_code == 0
     for (name, steps) in [("a", 54), ("b", 33), ("c", 17)] {
       expect run_command("run app.program -o {name}.dump --steps {steps}").exit_code == 0
@@ -324,19 +325,19 @@ test "triage prints each group's first outline" with scenarios {
       exit_code: 1,
       stdout: """
         2 dumps of app.table: step limit reached
-        #0  0x00010068
-        #1  0x00010030
-        #2  0x00010048
-        #3  0x00010038
+        #0  0x00010068  tick
+        #1  0x00010030  even+0x4
+        #2  0x00010048  odd+0x4
+        #3  0x00010038  even+0xc
             ... 4 repeated frames
-        #8  0x0001001c
-        #9  0x0001000c
+        #8  0x0001001c  main+0x8
+        #9  0x0001000c  start+0xc
         in b.dump
         in c.dump
 
         1 dump of app.table: step limit reached
-        #0  0x00010068
-        #1  0x00010060
+        #0  0x00010068  tick
+        #1  0x00010060  sloppy+0xc
         stopped at #1: paths disagree about the frame
         in a.dump
 
@@ -349,11 +350,31 @@ test "triage prints each group's first outline" with scenarios {
   })
 }
 
+test "a depth joins dumps that differ beyond it, and a stop there still exits with 1"
+    with scenarios {
+  with_pile(() => {
+    expect run_command("triage app.table c.dump b.dump a.dump --depth 1") == CommandResult {
+      exit_code: 1,
+      stdout: """
+        3 dumps of app.table: step limit reached
+        #0  0x00010068  tick
+            ... more frames
+        in a.dump
+        in b.dump
+        in c.dump
+
+        3 dumps in 1 group, 0 files skipped
+
+        """,
+    }
+  })
+}
+
 test "triage lists three dumps of a group, unless it's asked for all" with scenarios {
   with_pile(() => {
     write_file("D", contents_of("b.dump"))
     command = "triage app.table b.dump ./b.dump c.dump D --depth 1"
-    start = "4 dumps of app.table: step limit reached\n#0  0x00010068\n    ... more frames\n"
+    start = "4 dumps of app.table: step limit reached\n#0  0x00010068  tick\n    ... more frames\n"
       + "in ./b.dump\nin D\nin b.dump\n"
     end = "\n4 dumps in 1 group, 0 files skipped\n"
     expect run_command(command) == CommandResult { stdout: "{start}and 1 more\n{end}" }
@@ -413,5 +434,37 @@ test "triage needs a file and a depth of at least 1, but no dump" with scenarios
 
     expect run_command("triage app.table")
       == CommandResult { stdout: "0 dumps in 0 groups, 0 files skipped\n" }
+  })
+}
+
+test "triage takes names from beside a table whose path ends in .table" with scenarios {
+  with_pile(() => {
+    for (table_path, names_path, label) in [
+      ("v1/app.2.table", "v1/app.2.names", "  here"),
+      ("v2/.table", "v2/.names", "  here"),
+      (".table", ".names", "  here"),
+      ("v3/app.table", "v3/other.names", ""),
+      ("v4/app.tbl", "v4/app.names", ""),
+    ] {
+      write_file(table_path, contents_of("app.table"))
+      write_file(names_path, "0x00010068 here\n")
+      expect run_command("triage {table_path} b.dump").stdout
+        .starts_with("1 dump of {table_path}: step limit reached\n#0  0x00010068{label}\n")
+    }
+  })
+}
+
+test "triage refuses bad names as trace does, if their table is used" with scenarios {
+  with_pile(() => {
+    write_file("b.table", contents_of("app.table"))
+    write_file("b.names", "0x00010068 tick\nmain\n")
+    expect run_command("triage b.table b.dump missing")
+      == refused("b.names: line 2: expected an address and a name")
+    expect run_command("triage b.table app.table b.dump").exit_code == 0
+    expect run_command("triage b.table").exit_code == 0
+
+    write_file("b.names", [0xff])
+    by_trace = run_command("trace b.table b.dump --names b.names")
+    expect by_trace.exit_code == 2 and run_command("triage b.table b.dump") == by_trace
   })
 }

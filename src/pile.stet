@@ -57,6 +57,11 @@ pub fn Pile.ranked_groups(self) -> List<Group> {
   ranked
 }
 
+// The paths of the tables that have traced a dump.
+pub fn Pile.used_tables(self) -> Set<FilePath> {
+  Set.of(@groups.map((_, group) => group.table_path))
+}
+
 pub fn Pile.skipped_files(self) -> List<Skipped> { @skipped.sorted_by(file => file.path[..]) }
 
 fn signature(crash: Dump, shown: Outline) -> Signature {
