@@ -33,6 +33,16 @@ diff - ends <<END
 #131072 0x00010000  start
 END
 
+# No address repeats, so the outline is that whole backtrace.
+ln table app.table
+ln names app.names
+"$PROGRAM" triage dump ./dump app.table > report
+{
+  echo "2 dumps of app.table: bad memory address"
+  sed 1d out
+  printf 'in ./dump\nin dump\n\n2 dumps in 1 group, 0 files skipped\n'
+} | cmp - report
+
 echo halt >> source
 if "$PROGRAM" assemble source -o program 2> err; then exit 1; fi
 grep -q 'at most 4,194,304 instructions' err

@@ -39,7 +39,8 @@ test "$code" = 2
 echo "unwind: short: it's damaged or incomplete" | diff - err
 
 # Output that can't be written is reported like any other file that can't be used.
-for command in "lookup table 0x10000" "show table" "list program" "trace table dump"; do
+for command in "lookup table 0x10000" "show table" "list program" "trace table dump" \
+  "triage table dump"; do
   code=0
   "$PROGRAM" $command > /dev/full 2> err || code=$?
   test "$code" = 2
