@@ -1,4 +1,3 @@
-import ./backtrace { Stop }
 import ./derive
 import ./emulator
 import ./machine
@@ -80,7 +79,8 @@ test "two stops are one ending just if their messages only differ in an address"
   b: Stop,
 ) {
   crash = dump_of(leaf)
-  [one, other] = [a, b].map(stop => signature(crash, Outline(backtrace_at([4], stop), none)))
-    else panic("there are two")
+  [one, other] = [a, b].map(
+    stop => signature(crash.program, crash.cause, Outline(backtrace_at([4], stop), none))
+  ) else panic("there are two")
   expect (one == other) == (words_of(a) == words_of(b))
 }
