@@ -50,6 +50,7 @@ pub fn Runs.new(all: [u32]) -> Runs {
   prove every at: Position {
     if at < all.size { runs.get(at) == all[at] }
   } by {
+    // The lemma gives the reason, though the prover can find it unaided.
     if at < all.size { finds_its_run(runs, starts, all, at) }
   }
 
