@@ -32,6 +32,35 @@ stopped at #1: paths disagree about the frame
 exit 1
 END
 
+"$PROGRAM" assemble "$examples/parity.s" -o parity.program --names parity.names
+"$PROGRAM" derive parity.program -o parity.table
+mkdir pile && cd pile
+"$PROGRAM" run ../parity.program -o full.dump
+for n in 10 50 90 130; do "$PROGRAM" run ../parity.program -o $n.dump --steps $n; done
+"$PROGRAM" triage ../parity.table *.dump > ../out
+cd ..
+diff - out <<END
+4 dumps of ../parity.table: step limit reached
+#0  0x0001000c  even+0x4
+#1  0x00010014  odd+0x4
+    ... 3 repeated frames
+#5  0x00010000  start
+in 10.dump
+in 130.dump
+in 50.dump
+and 1 more
+
+1 dump of ../parity.table: bad memory address
+#0  0x00010008  even
+#1  0x00010014  odd+0x4
+#2  0x0001000c  even+0x4
+    ... 262,142 repeated frames
+#262145 0x00010000  start
+in full.dump
+
+5 dumps in 2 groups, 0 files skipped
+END
+
 head -c 30 table > short
 code=0
 "$PROGRAM" trace short dump 2> err || code=$?
