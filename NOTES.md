@@ -4,7 +4,7 @@
 None.
 
 ## Rules that must always hold
-1. Looking up any instruction in the packed table gives exactly the rule that was derived for it.
+1. Looking up any instruction in the packed table gives exactly the rule that was derived for it, which in a lean table leaves out `s0` to `s4`.
 2. A backtrace shows only calls that are really in progress, in order, with their real saved registers, wherever the crash came. That includes halfway through a function's setup or teardown. It holds for code that keeps MACHINE.md's calling convention, and a stack that's intact, apart from two rare kinds of code that get a false register, and so perhaps a false frame: one that reuses a saved word early, and one that has a changed argument or local where the save is expected. Both are under "Accepted limits".
 3. If two paths disagree about the frame and no frame register settles it, that range is marked unknown. If one does settle it, it isn't.
 4. A backtrace stops at an unknown range, and says why. It never guesses, and never passes off a part of the chain as the whole.
@@ -15,6 +15,9 @@ None.
 9. Every file that `triage` is given is a usable table, a dump in exactly one group, or listed as skipped, and their order never changes the report.
 10. Dumps share a group just if their program, cause, outline and ending are the same.
 11. In a report, a backtrace that stopped or was cut never looks whole.
+12. Every instruction has the same base, return address and `fp` in a lean table as in the full one.
+13. A lean table is never taken for a full one, and a register that it leaves out is never taken to be still in place.
+14. Without `--lean`, a table's bytes and every answer from it are as they were before there were lean tables, and those older tables can still be read.
 
 ## Other rules
 - The code that's studied is what can be reached from the entry, by calls, jumps and `addr`. The rest is unknown, as is whatever follows a `call` that can never return.
@@ -24,10 +27,10 @@ None.
 - While `sp` is at no fixed distance from the frame, a register's saved word is forgotten once the register may have been loaded from it and `sp` may then have risen. Any `pop` or load through that `sp` may be such a load, unless it's of one of the last eight words that were pushed through it.
 - After a call to a function that's seen to return with `sp` at the wrong offset, `sp` isn't trusted. Any other function is taken to keep the convention, even one with an unknown range.
 - At most four saved copies of one register are remembered at a time.
-- A table's file in which neighboring rows have the same rule is refused as damaged.
+- A table's file in which neighboring rows have the same rule is refused as damaged. So is a lean table's that gives a place for one of `s0` to `s4`.
 - A table in the first format, which didn't say what each call calls, is refused with exit code 2 and a message that says to derive it again. Programs, dumps and names files have only ever had one format.
 - A return address that follows no studied call "doesn't follow a call". One that follows a call that doesn't fit "follows a call to other code".
-- A backtrace counts as whole only if its last frame's base is the top of the stack, or that frame is outermost and has no base that can be recovered. Then nothing shows whether an overwritten return address, whose call fits, has skipped some frames.
+- A backtrace counts as whole only if its last frame's base is the top of the stack, or that frame is outermost and has no base that can be recovered. Then nothing shows whether an overwritten return address, whose call fits, has skipped some frames. With a lean table, that includes a start whose base is given from one of `s0` to `s4`, unless it's #0.
 - Without `--registers`, more than three frames in a row at one address are folded into one and a count.
 - A command refuses to write over one of its inputs. `run` exits with 0 whether or not the program crashed.
 - `triage` compares paths by their bytes, so `a.dump` and `./a.dump` are two dumps. It prints those bytes unchanged, even control characters.
@@ -45,3 +48,4 @@ None.
   - `start` jumps to a function that's also called, such as an `exit`. That function is unknown.
   - A function ends in a `callr` that never returns. The one after it is unknown.
   - `sp` is above the frame's base, because the function has popped an argument or made room of a negative size.
+  - The table is lean, and a caller's base or return address is in one of `s0` to `s4`, or depends on an `fp` that was kept there. Only #0 has those registers, from the dump.
