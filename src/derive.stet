@@ -5,11 +5,12 @@ import ./flow { Flow }
 import ./layout
 import ./machine { Position }
 import ./program { Program, ProgramId }
-import ./rule { Rule }
+import ./rule { Detail, Rule }
 
 // Few rules are different, so each is stored once and the instructions have their numbers.
 pub data Derived {
   program: ProgramId,
+  detail: Detail = :full,
   rules: List<Rule>,
   rule_numbers: List<u32>,
   calls: List<Call>,
@@ -107,4 +108,15 @@ pub fn derive(program: Program) -> Derived {
     calls,
     bodies: bodies.find(program, paths, is_studied),
   }
+}
+
+// Leaves s0 to s4 out of every rule. Rules that are then the same get one number.
+pub fn Derived.to_lean(take self) -> Derived {
+  var numbers = Map<Rule, u32>(), renumbered = List<u32>()
+  for rule in @rules {
+    renumbered.push(numbers.get_or_insert(rule.to_lean(), u32(numbers.size)))
+  }
+
+  rule_numbers = @rule_numbers.map(number => renumbered[number])
+  Derived { ..self, detail: :lean, rules: numbers.keys(), rule_numbers }
 }

@@ -141,3 +141,24 @@ test "only four saved copies of a register are remembered" {
   expect rule_after("{five} / {three_gone}") == "base=sp+20 return=[base-16]"
   expect rule_after("{five} / {three_gone} / store r0, [sp+4]").starts_with("unknown")
 }
+
+fn lean_rule_after(code: Str) -> Text {
+  program = build("start: call f / f: {code} / trap")
+  derive(program).to_lean().rule_at(program.size() - 1).describe(:lean)
+}
+
+test "a lean rule keeps the base, the return address and fp, even if they're in s0 to s4" {
+  code = "push lr / push s0 / push fp / move fp, sp / set s0, 1 / set s1, 1 / sub sp, sp, r0"
+  expect rule_after(code) == "base=fp+12 return=[base-4] s0=[base-8] s1=? fp=[base-12]"
+  expect lean_rule_after(code) == "base=fp+12 return=[base-4] fp=[base-12]"
+  expect lean_rule_after("set fp, 1 / set s4, 1") == "base=sp+0 return=lr fp=?"
+  expect lean_rule_after("move s0, sp / move s1, lr / move s2, fp / set fp, 0 / sub sp, sp, r0")
+    == "base=s0+0 return=s1 fp=s2"
+}
+
+test "rules that only differ in s0 to s4 get one number" {
+  full = derive(build("start: call f / f: set s0, 1 / push r0 / pop s4 / trap"))
+  expect full.rule_numbers == [1, 2, 3, 4, 5]
+  lean = full.to_lean()
+  expect lean.rule_numbers == [1, 2, 2, 3, 2] and lean.rules.size == 4
+}

@@ -29,22 +29,47 @@ pub table Reason | description: Str {
   return_lost    | "the return address isn't in one known place"
 }
 
-// As in "base=sp+8 return=[base-4] s0=r2". Saved registers that are still in place are left out.
+// How much a table's rules say. Lean ones leave out s0 to s4.
+pub type Detail = full | lean
+
+pub fn Detail.leaves_out(self, register: Register) -> Bool {
+  self is :lean and register is :s0 | :s1 | :s2 | :s3 | :s4
+}
+
+// Where a kept register is, if a rule's text or its bytes don't mention it. One that's left out may
+// have been changed, so it counts as lost.
+pub fn Detail.default_place(self, register: Register) -> Place {
+  if @leaves_out(register) { :lost } else { :in_register(register) }
+}
+
+pub fn Rule.to_lean(self) -> Rule {
+  :known(frame) = self else return self
+  var places = frame.places
+  for kept, register in kept_registers {
+    if Detail.lean.leaves_out(register) { places[kept] = :lost }
+  }
+
+  :known(Frame { base: frame.base, places })
+}
+
 pub Rule is Shown {
-  fn text(self) -> Text {
-    match self {
-      :known(frame) => frame_text(frame)
-      :outermost(some(base)) => "{base_text(base)} outermost"
-      :outermost(none) => "outermost"
-      :unknown(reason) => "unknown: {reason.description}"
-    }
+  fn text(self) -> Text { @describe(:full) }
+}
+
+// As in "base=sp+8 return=[base-4] s0=r2". A saved register in its default place isn't mentioned.
+pub fn Rule.describe(self, detail: Detail) -> Text {
+  match self {
+    :known(frame) => frame_text(frame, detail)
+    :outermost(some(base)) => "{base_text(base)} outermost"
+    :outermost(none) => "outermost"
+    :unknown(reason) => "unknown: {reason.description}"
   }
 }
 
-fn frame_text(frame: Frame) -> Text {
+fn frame_text(frame: Frame, detail: Detail) -> Text {
   var text = "{base_text(frame.base)} return={place_text(frame.places[return_address])}"
   for kept, register in kept_registers {
-    if kept != return_address and frame.places[kept] != :in_register(register) {
+    if kept != return_address and frame.places[kept] != detail.default_place(register) {
       text.add(" {register.name}={place_text(frame.places[kept])}")
     }
   }
