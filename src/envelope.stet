@@ -1,4 +1,4 @@
-// What the three kinds of file share. Each has four bytes that say which kind it is, then its
+// What the four kinds of file share. Each has four bytes that say which kind it is, then its
 // contents, and then a CRC-32 of all that. Numbers are little-endian.
 import crc
 import cursor { Cursor }
@@ -7,6 +7,7 @@ pub table Kind | magic: Str | noun: Str {
   program      | "TRNP"     | "program"
   dump         | "TRND"     | "crash dump"
   unwind_table | "TRU2"     | "unwind table"
+  lean_table   | "TRUL"     | "lean unwind table"
 }
 
 pub type BadFile = not_a(Kind) | damaged | outdated

@@ -8,7 +8,7 @@ import ./machine { Instruction, Position }
 import ./plain_paths { Line, plain_bodies, plain_fits, source_of }
 import ./program { ProgramId }
 import ./rule { Rule }
-import ./samples { build, one_body }
+import ./samples { build, lean_text, one_body }
 import ./unwind_table
 
 // Brings an instruction's target into the code, where it does more than make the word illegal.
@@ -35,8 +35,15 @@ test "any code gets a table, and any crash of it a backtrace" (code: List<Instru
   for at in 0..words.size { expect packed.lookup(u32(at)) == derived.rule_at(at) }
   expect packed.rows().chunks_by(row => packed.rules[row.rule_number]).size == packed.rows().size
 
+  // The lean table has a row for each run of instructions whose rules read the same.
+  lean = unwind_table.from_file(unwind_table.pack(derived.to_lean()).to_file())
+  texts = List.filled_by(words.size, at => lean_text(derived.rule_at(at)))
+  for at, text in texts { expect lean.lookup(u32(at)).describe(lean.detail) == text }
+  expect lean.rows().size == texts.chunks_by(text => text[..]).size
+
   if emulator.run(loaded, steps) is some(crash) {
     expect backtrace.walk(packed, crash).calls[0].address == crash.pc
+    expect backtrace.walk(lean, crash).calls[0].address == crash.pc
   }
 }
 

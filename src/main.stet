@@ -189,7 +189,8 @@ fn read_pile(files: [cli.File], limit: Limit?) -> Pile {
       var input = io.reader(file.path())
       _ = input.fill(envelope.magic_size)
       match envelope.kind_of(input.buffered()) {
-        some(:unwind_table) => pile.add_table(path, unwind_table.from_file(input.read_all()))
+        some(:unwind_table | :lean_table) =>
+          pile.add_table(path, unwind_table.from_file(input.read_all()))
 
         // A pipe can't be read again, so its contents are kept.
         some(:dump) =>

@@ -1,9 +1,8 @@
 import arrays
+import ./samples { lean_text }
 
 test "a lean rule reads like the full one, without s0 to s4" (rule: Rule) {
-  full = "{rule}"
-  kept_words = full.words().filter(word => not ["s0", "s1", "s2", "s3", "s4"].has(word.cut('=').0))
-  expect rule.to_lean().describe(:lean) == kept_words.join(" ")
+  expect rule.to_lean().describe(:lean) == lean_text(rule)
 }
 
 test "a lean rule doesn't take s0 to s4 to be in place" {

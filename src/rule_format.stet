@@ -7,20 +7,21 @@
 //                 offset's zigzag code.
 //   3  baseless   It's outermost, and has no base. The low bits are 0.
 //
-// Offsets are zigzag LEB128, and places are LEB128.
+// Offsets are zigzag LEB128, and places are LEB128. A register has moved if it isn't in its default
+// place, so those that a lean table leaves out take no room.
 import cursor { Cursor }
 import leb128
 import ./envelope { BadFile }
 import ./machine { Register }
-import ./rule { Base, Frame, Place, Reason, Rule, kept_count, kept_registers }
+import ./rule { Base, Detail, Frame, Place, Reason, Rule, kept_count, kept_registers }
 
 type Kind = unknown | outermost | known | baseless
 
 const lost_place = 16
 const first_stack_place = 17
 
-pub fn write(rule: Rule, edit output: List<u8>) {
-  claim output == old output + rule_bytes(rule)
+pub fn write(rule: Rule, detail: Detail, edit output: List<u8>) {
+  claim output == old output + rule_bytes(rule, detail)
 
   match rule {
     :unknown(reason) => output.push(u8(Int(Kind.unknown) * 16 + Int(reason)))
@@ -28,15 +29,15 @@ pub fn write(rule: Rule, edit output: List<u8>) {
     :outermost(none) => output.push(u8(Int(Kind.baseless) * 16))
     :known(frame) => {
       write_base(:known, frame.base, edit output)
-      write_places(frame.places, edit output)
+      write_places(frame.places, detail, edit output)
     }
   }
 }
 
-pub fn read_rule(edit input: Cursor) -> Rule {
+pub fn read_rule(edit input: Cursor, detail: Detail) -> Rule {
   claim every rule: Rule {
-    if (old input.rest).starts_with(rule_bytes(rule)) {
-      succeeds and result == rule and old input.rest == rule_bytes(rule) + input.rest
+    if (old input.rest).starts_with(rule_bytes(rule, detail)) {
+      succeeds and result == rule and old input.rest == rule_bytes(rule, detail) + input.rest
     }
   }
 
@@ -48,7 +49,7 @@ pub fn read_rule(edit input: Cursor) -> Rule {
     :outermost => :outermost(Base { register, offset: read_offset(edit input) })
     :known => {
       base = Base { register, offset: read_offset(edit input) }
-      :known(Frame { base, places: read_places(edit input) })
+      :known(Frame { base, places: read_places(edit input, detail) })
     }
     :baseless => if first % 16 == 0 { :outermost(none) } else { fail BadFile.damaged }
   }
@@ -71,15 +72,16 @@ fn read_offset(edit input: Cursor) -> i32 {
   to_offset(input.varint())
 }
 
-fn write_places(places: [Place; kept_count], edit output: List<u8>) {
-  claim output == old output + places_bytes(places)
+fn write_places(places: [Place; kept_count], detail: Detail, edit output: List<u8>) {
+  claim output == old output + places_bytes(places, detail)
 
   moved_at = output.size
   output.push(0)
   for kept, place in places {
-    invariant output == old output + [moved_bits(places, kept)] + moved_places(places, kept)
+    invariant output
+      == old output + [moved_bits(places, detail, kept)] + moved_places(places, detail, kept)
 
-    if place == :in_register(kept_registers[kept]) { continue }
+    if place == detail.default_place(kept_registers[kept]) { continue }
     output[moved_at] |= u8(1) << kept
     leb128.put(edit output, place_code(place))
   }
@@ -93,10 +95,12 @@ fn place_code(place: Place) -> u64 {
   }
 }
 
-fn read_places(edit input: Cursor) -> [Place; kept_count] {
+fn read_places(edit input: Cursor, detail: Detail) -> [Place; kept_count] {
   claim every written: [Place; kept_count] {
-    if (old input.rest).starts_with(places_bytes(written)) {
-      succeeds and result == written and old input.rest == places_bytes(written) + input.rest
+    if (old input.rest).starts_with(places_bytes(written, detail)) {
+      succeeds
+        and result == written
+        and old input.rest == places_bytes(written, detail) + input.rest
     }
   }
 
@@ -106,23 +110,24 @@ fn read_places(edit input: Cursor) -> [Place; kept_count] {
   var places = [Place.lost; kept_count]
   for kept, register in kept_registers {
     invariant every written: [Place; kept_count] {
-      if (old input.rest).starts_with(places_bytes(written)) {
-        moved == moved_bits(written, kept_count)
+      if (old input.rest).starts_with(places_bytes(written, detail)) {
+        moved == moved_bits(written, detail, kept_count)
           and (every earlier in 0..kept { places[earlier] == written[earlier] })
-          and old input.rest == [moved] + moved_places(written, kept) + input.rest
+          and old input.rest == [moved] + moved_places(written, detail, kept) + input.rest
       }
     }
 
     prove every written: [Place; kept_count] {
-      if (old input.rest).starts_with(places_bytes(written)) and has_moved(written, kept) {
+      if (old input.rest).starts_with(places_bytes(written, detail))
+          and has_moved(written, detail, kept) {
         input.rest.starts_with(place_bytes(written[kept]))
       }
     } by {
-      places_are_prefix(written, kept + 1, kept_count)
+      places_are_prefix(written, detail, kept + 1, kept_count)
     }
 
     places[kept] = if (moved >> kept) & 1 == 0 {
-      :in_register(register)
+      detail.default_place(register)
     } else {
       read_place(edit input)
     }
@@ -145,60 +150,60 @@ fn read_place(edit input: Cursor) -> Place {
 
 fn to_offset(zigzag: u64) -> i32 { i32.of(leb128.from_zigzag(zigzag)) else fail BadFile.damaged }
 
-pub spec fn rule_bytes(rule: Rule) -> List<u8> {
+pub spec fn rule_bytes(rule: Rule, detail: Detail) -> List<u8> {
   match rule {
     :unknown(reason) => [u8(Int(reason))]
     :outermost(some(base)) => [u8(16 + Int(base.register))] + offset_bytes(base.offset)
     :outermost(none) => [48]
     :known(frame) => [u8(32 + Int(frame.base.register))]
       + offset_bytes(frame.base.offset)
-      + places_bytes(frame.places)
+      + places_bytes(frame.places, detail)
   }
 }
 
 spec fn offset_bytes(offset: i32) -> List<u8> { leb128.encoding(leb128.zigzag(offset)) }
 spec fn place_bytes(place: Place) -> List<u8> { leb128.encoding(place_code(place)) }
 
-spec fn places_bytes(places: [Place; kept_count]) -> List<u8> {
-  [moved_bits(places, kept_count)] + moved_places(places, kept_count)
+spec fn places_bytes(places: [Place; kept_count], detail: Detail) -> List<u8> {
+  [moved_bits(places, detail, kept_count)] + moved_places(places, detail, kept_count)
 }
 
-spec fn has_moved(places: [Place; kept_count], kept: Int) -> Bool {
-  0 <= kept < kept_count and places[kept] != :in_register(kept_registers[kept])
+spec fn has_moved(places: [Place; kept_count], detail: Detail, kept: Int) -> Bool {
+  0 <= kept < kept_count and places[kept] != detail.default_place(kept_registers[kept])
 }
 
 // These two are for the first `count` kept registers.
-spec fn moved_bits(places: [Place; kept_count], count: Int) -> u8 {
+spec fn moved_bits(places: [Place; kept_count], detail: Detail, count: Int) -> u8 {
   claim result < 128
   claim every kept in 0..kept_count {
-    ((result >> kept) & 1 == 1) == (kept < count and has_moved(places, kept))
+    ((result >> kept) & 1 == 1) == (kept < count and has_moved(places, detail, kept))
   }
 
   if count <= 0 { return 0 }
-  moved_bits(places, count - 1)
-    | if has_moved(places, count - 1) { u8(1) << (count - 1) } else { 0 }
+  moved_bits(places, detail, count - 1)
+    | if has_moved(places, detail, count - 1) { u8(1) << (count - 1) } else { 0 }
 }
 
-spec fn moved_places(places: [Place; kept_count], count: Int) -> List<u8> {
+spec fn moved_places(places: [Place; kept_count], detail: Detail, count: Int) -> List<u8> {
   if count <= 0 { return [] }
-  moved_places(places, count - 1)
-    + if has_moved(places, count - 1) { place_bytes(places[count - 1]) } else { [] }
+  moved_places(places, detail, count - 1)
+    + if has_moved(places, detail, count - 1) { place_bytes(places[count - 1]) } else { [] }
 }
 
-proof fn places_are_prefix(places: [Place; kept_count], count: Int, more: Int) {
+proof fn places_are_prefix(places: [Place; kept_count], detail: Detail, count: Int, more: Int) {
   require 0 <= count <= more
-  claim moved_places(places, count).is_prefix_of(moved_places(places, more))
+  claim moved_places(places, detail, count).is_prefix_of(moved_places(places, detail, more))
 }
 
-test "a rule reads back as it was written" (rule: Rule) {
+test "a rule reads back as it was written" (rule: Rule, detail: Detail) {
   var file = List<u8>()
-  write(rule, edit file)
+  write(rule, detail, edit file)
   var input = cursor.new(file)
-  expect read_rule(edit input) == rule and input.is_at_end()
+  expect read_rule(edit input, detail) == rule and input.is_at_end()
 }
 
 test "a first byte that no rule has is refused" {
   file = [each(u8(0x04), 0x31, 0x3f, 0x40)]
   var input = cursor.new(file)
-  expect read_rule(edit input) fails BadFile.damaged
+  expect read_rule(edit input, each(Detail.all)) fails BadFile.damaged
 }

@@ -1,4 +1,4 @@
-// A table's file holds, in order:
+// The kind of a table's file says whether it's lean. Either kind holds, in order:
 //   the program's id (8 bytes), its number of instructions (4) and the number of rules (4)
 //   each different rule, as rule_format.stet writes it
 //   the set of calls, as positions.stet writes it
@@ -19,7 +19,7 @@ pub fn Table.to_file(self) -> List<u8> {
   var contents = List<u8>()
   contents.put_le64(u64(@program))
   contents.put_le32(u32(@code_size))
-  write_rules(@rules, edit contents)
+  write_rules(@rules, @detail, edit contents)
   @calls.write(edit contents)
   numbers.write(@call_targets, u32(@code_size + 1), edit contents)
   @bodies.write(u32(@code_size), edit contents)
@@ -27,7 +27,7 @@ pub fn Table.to_file(self) -> List<u8> {
   @rule_numbers.write(u32(@rules.size), edit contents)
 
   // A table may be kept for years before it's needed, so this is the time to find a fault.
-  file = envelope.seal(:unwind_table, contents)
+  file = envelope.seal(file_kind(@detail), contents)
   prove is_file_of(file, self)
   if (from_file(file) catch _ { none }) != self { panic("the table doesn't read back as written") }
   file
@@ -41,22 +41,28 @@ pub fn from_file(file: [u8]) -> Table {
   claim never panics
   claim terminates
 
-  envelope.open(:unwind_table, file, read_table)
+  detail = if envelope.kind_of(file) is some(:lean_table) { Detail.lean } else { :full }
+  envelope.open(file_kind(detail), file, (edit input) => read_table(edit input, detail))
 }
 
-fn read_table(edit input: Cursor) -> Table {
+table file_kind(detail: Detail) -> envelope.Kind {
+  :full => :unwind_table
+  :lean => :lean_table
+}
+
+fn read_table(edit input: Cursor, detail: Detail) -> Table {
   claim every written: Table {
-    if old input.rest == table_bytes(written) {
+    if written.detail == detail and old input.rest == table_bytes(written) {
       succeeds and result == written and input.rest.size == 0
     }
   }
 
   (id, code_size) = read_header(edit input)
-  rules = read_rules(edit input)
+  rules = read_rules(edit input, detail)
   calls = positions.read_set(edit input, code_size)
   call_targets = numbers.read_list(edit input, calls.size(), u32(code_size + 1))
   prove every written: Table {
-    if old input.rest == table_bytes(written) {
+    if written.detail == detail and old input.rest == table_bytes(written) {
       (id, code_size) == (written.program, written.code_size)
         and rules == written.rules
         and calls == written.calls
@@ -69,7 +75,18 @@ fn read_table(edit input: Cursor) -> Table {
   addressed = positions.read_set(edit input, code_size)
   rule_numbers = runs.read_runs(edit input, code_size, u32(rules.size))
   if has_equal_neighbors(rule_numbers.numbers, rules) { fail BadFile.damaged }
-  Table { program: id, code_size, rules, rule_numbers, calls, call_targets, bodies, addressed }
+  if detail is :lean and rules.any(rule => rule != rule.to_lean()) { fail BadFile.damaged }
+  Table {
+    program: id,
+    detail,
+    code_size,
+    rules,
+    rule_numbers,
+    calls,
+    call_targets,
+    bodies,
+    addressed,
+  }
 }
 
 fn read_header(edit input: Cursor) -> (ProgramId, CodeSize) {
@@ -87,24 +104,25 @@ fn read_header(edit input: Cursor) -> (ProgramId, CodeSize) {
   (id, CodeSize.of(input.le32()) else fail BadFile.damaged)
 }
 
-fn write_rules(rules: [Rule], edit output: List<u8>) {
+fn write_rules(rules: [Rule], detail: Detail, edit output: List<u8>) {
   require rules.size <= u32.max_value()
-  claim output == old output + rules_bytes(rules)
+  claim output == old output + rules_bytes(rules, detail)
 
   output.put_le32(u32(rules.size))
   for i, rule in rules {
     invariant output
-      == old output + word_bytes(u32(rules.size)) + rules[..i].flat_map(rule_format.rule_bytes)
+      == old output + word_bytes(u32(rules.size)) + each_rule_bytes(rules[..i], detail)
 
-    rule_format.write(rule, edit output)
+    rule_format.write(rule, detail, edit output)
   }
 }
 
-fn read_rules(edit input: Cursor) -> List<Rule> {
+fn read_rules(edit input: Cursor, detail: Detail) -> List<Rule> {
   claim if succeeds { result.size <= u32.max_value() }
   claim every written: List<Rule> {
-    if written.size <= u32.max_value() and (old input.rest).starts_with(rules_bytes(written)) {
-      succeeds and result == written and old input.rest == rules_bytes(written) + input.rest
+    if written.size <= u32.max_value()
+        and (old input.rest).starts_with(rules_bytes(written, detail)) {
+      succeeds and result == written and old input.rest == rules_bytes(written, detail) + input.rest
     }
   }
 
@@ -112,15 +130,16 @@ fn read_rules(edit input: Cursor) -> List<Rule> {
   var rules = List<Rule>()
   for i in 0..count {
     invariant every written: List<Rule> {
-      if written.size <= u32.max_value() and (old input.rest).starts_with(rules_bytes(written)) {
+      if written.size <= u32.max_value()
+          and (old input.rest).starts_with(rules_bytes(written, detail)) {
         count == written.size
           and rules == written[..i]
           and old input.rest
-            == word_bytes(count) + written[..i].flat_map(rule_format.rule_bytes) + input.rest
+            == word_bytes(count) + each_rule_bytes(written[..i], detail) + input.rest
       }
     }
 
-    rules.push(rule_format.read_rule(edit input))
+    rules.push(rule_format.read_rule(edit input, detail))
   }
 
   rules
@@ -138,12 +157,12 @@ fn has_equal_neighbors(rows: [u32], rules: [Rule]) -> Bool {
 }
 
 pub spec fn is_file_of(file: [u8], packed: Table) -> Bool {
-  envelope.is_sealed(file, :unwind_table, table_bytes(packed))
+  envelope.is_sealed(file, file_kind(packed.detail), table_bytes(packed))
 }
 
 spec fn table_bytes(packed: Table) -> List<u8> {
   header_bytes(packed.program, packed.code_size)
-    + rules_bytes(packed.rules)
+    + rules_bytes(packed.rules, packed.detail)
     + packed.calls.bytes()
     + numbers.list_bytes(packed.call_targets, u32(packed.code_size + 1))
     + bytes_after_calls(packed)
@@ -159,8 +178,12 @@ spec fn header_bytes(id: ProgramId, code_size: CodeSize) -> List<u8> {
   word_bytes(u32.wrap(u64(id))) + word_bytes(u32.wrap(u64(id) >> 32)) + word_bytes(u32(code_size))
 }
 
-spec fn rules_bytes(rules: [Rule]) -> List<u8> {
+spec fn rules_bytes(rules: [Rule], detail: Detail) -> List<u8> {
   require rules.size <= u32.max_value()
 
-  word_bytes(u32(rules.size)) + rules.flat_map(rule_format.rule_bytes)
+  word_bytes(u32(rules.size)) + each_rule_bytes(rules, detail)
+}
+
+spec fn each_rule_bytes(rules: [Rule], detail: Detail) -> List<u8> {
+  rules.flat_map(rule => rule_format.rule_bytes(rule, detail))
 }

@@ -8,12 +8,13 @@ import ./machine { CodeSize, Position }
 import ./numbers { word_bytes }
 import ./positions { PositionSet }
 import ./program { ProgramId }
-import ./rule { Rule }
+import ./rule { Detail, Rule }
 import ./rule_format
 import ./runs { Runs }
 
 pub type Table {
   pub readonly program: ProgramId,
+  pub readonly detail: Detail,
   pub readonly code_size: CodeSize,
   pub readonly rules: List<Rule>,
   rule_numbers: Runs,
@@ -61,6 +62,7 @@ pub fn pack(derived: Derived) -> Table {
   call_sites = derived.calls.map(call => call.at)
   packed = Table {
     program: derived.program,
+    detail: derived.detail,
     code_size,
     rules: derived.rules,
     rule_numbers: Runs(derived.rule_numbers),

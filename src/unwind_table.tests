@@ -72,12 +72,14 @@ test "a table's bytes, worked out by hand" {
 }
 
 test "damage that the checksum misses is refused, or leaves a table that can be used" {
-  file = pack(derive.derive(build(small))).to_file()
+  full = derive.derive(build(small))
+  derived = each(full, full.to_lean())
+  file = pack(derived).to_file()
   for at in 0..file.size - 8 {
     for byte in 0..=u8(255) {
       var contents = copy file[4..file.size - 4]
       contents[at] = byte
-      packed = from_file(envelope.seal(:unwind_table, contents)) catch _ { continue }
+      packed = from_file(envelope.seal(file_kind(derived.detail), contents)) catch _ { continue }
       for row in packed.rows() {
         expect packed.lookup(row.start) == packed.rules[row.rule_number]
         for call in 0..u32(packed.code_size) {
@@ -97,4 +99,28 @@ test "a file whose neighboring rows have the same rule is refused" {
   (at, byte) = each((contents.size - 1, u8(1)), (21, u8(2)))
   contents[at] = byte
   expect from_file(envelope.seal(:unwind_table, contents)) fails :damaged
+}
+
+test "a lean table's bytes, worked out by hand" {
+  file = pack(derive.derive(build("start: call f / f: set s0, 1 / set fp, 1 / trap")).to_lean())
+    .to_file()
+  expect file.starts_with("TRUL") and from_file(file).detail == :lean
+  expect file[12..file.size - 4] == concat([
+    [u8(4), 0, 0, 0, 4, 0, 0, 0],                        // 4 instructions and 4 rules
+    [u8(0x00), 0x1f, 0, 0x2f, 0, 0, 0x2f, 0, 0x40, 16],  // unreached, outermost, sp+0, and fp=?
+    [u8(1), 0, 0, 1],                                    // the call and its target
+    [u8(2), 0, 0, 1, 0, 1, 0, 0],                        // the bodies
+    [u8(3), 0, 0, 1, 3, 1, 2, 3],                        // where rows start, and their rules
+  ])
+}
+
+test "a lean table that gives a place for a register that it leaves out is refused" {
+  file = pack(derive.derive(build("start: call f / f: push s0 / set s0, 1 / trap"))).to_file()
+  expect from_file(envelope.seal(:lean_table, file[4..file.size - 4])) fails :damaged
+}
+
+test "a table isn't read as the other kind if its first bytes are changed" {
+  full = derive.derive(build(small))
+  (derived, magic) = each((full, "TRUL"), (full.to_lean(), "TRU2"))
+  expect from_file(concat([magic, pack(derived).to_file()[4..]])) fails :damaged
 }
