@@ -7,7 +7,7 @@ import ./names { Names }
 import ./outline { Outline }
 import ./pile { FilePath, Group, Pile }
 import ./program { Program }
-import ./rule { Reason, signed_text }
+import ./rule { Detail, Reason, signed_text }
 import ./unwind_table { Table }
 
 pub fn write_code<E>(program: Program, derived: Derived, names: Names, write: fn(Str) fails E) {
@@ -22,7 +22,9 @@ pub fn write_code<E>(program: Program, derived: Derived, names: Names, write: fn
 
 // Each row has the addresses of its first and last instructions.
 pub fn write_rows<E>(packed: Table, names: Names, write: fn(Str) fails E) {
-  rule_texts = packed.rules.map(rule => "{rule}")
+  if packed.detail is :lean { write("lean table: s0 to s4 are left out\n") }
+
+  rule_texts = packed.rules.map(rule => rule.describe(packed.detail))
   for row in packed.rows() {
     (first, last) = (address_of(row.start), address_of(row.end - 1))
     name = names.describe(first).map(text => "{text.pad_end(20)}  ") else ""
@@ -54,6 +56,7 @@ const max_repeats_shown = 3
 
 pub fn write_backtrace<E>(
   found: Backtrace,
+  detail: Detail,
   names: Names,
   shows_registers: Bool,
   write: fn(Str) fails E,
@@ -63,7 +66,7 @@ pub fn write_backtrace<E>(
     is_folded = not shows_registers and same.size > max_repeats_shown
     for i, call in if is_folded { same[..1] } else { same } {
       write(frame_line(depth + i, call.address, names))
-      if shows_registers { write("    {registers_text(call)}\n") }
+      if shows_registers { write("    {registers_text(call, detail)}\n") }
     }
 
     if is_folded {
@@ -143,8 +146,9 @@ fn stop_line(depth: Int, stop: Stop) -> Text { "stopped at #{depth}: {stop}\n" }
 
 const shown_registers: [Register; 7] = [:sp, :fp, :s0, :s1, :s2, :s3, :s4]
 
-fn registers_text(call: Activation) -> Text {
+fn registers_text(call: Activation, detail: Detail) -> Text {
   shown_registers
+    .filter(register => not detail.leaves_out(register))
     .map(register => "{register.name}={call.get(register).map(word => "0x{word.hex(1)}") else "?"}")
     .join(" ")
 }

@@ -41,6 +41,7 @@ data Run {
 
 data Derive {
   out: cli.File,  // where to write the table
+  lean: Bool,     // leave out where s0 to s4 are kept
 }
 
 data Naming {
@@ -60,7 +61,7 @@ data Triage {
 Command is cli.Cli
 Assemble is cli.Cli { out as "-o --out PROGRAM", names as "--names NAMES" }
 Run is cli.Cli { out as "-o --out DUMP", steps as "--steps N" }
-Derive is cli.Cli { out as "-o --out TABLE" }
+Derive is cli.Cli { out as "-o --out TABLE", lean as "--lean" }
 Naming is cli.Cli { names as "--names NAMES" }
 Trace is cli.Cli { names as "--names NAMES", registers as "-r --registers" }
 Triage is cli.Cli { depth as "--depth N", all as "--all" }
@@ -125,7 +126,8 @@ fn list(file: cli.File, options: Naming) {
 }
 
 fn write_table(file: cli.File, options: Derive) {
-  packed = unwind_table.pack(derive.derive(load(file, program.from_file)))
+  derived = derive.derive(load(file, program.from_file))
+  packed = unwind_table.pack(if options.lean { derived.to_lean() } else { derived })
   contents = packed.to_file()
   save(options.out, contents, keep: [file])
   io.print_error(listing.summary(packed, contents.size))
@@ -143,7 +145,7 @@ fn lookup(file: cli.File, text: Str) {
   packed = load(file, unwind_table.from_file)
   at = machine.position_of(address, packed.code_size)
     else fail refusal(file, "no instruction starts at {machine.word_text(address)}")
-  io.write_stdout("{packed.lookup(at)}\n")
+  io.write_stdout("{packed.lookup(at).describe(packed.detail)}\n")
 }
 
 fn print_backtrace(table_file: cli.File, dump_file: cli.File, options: Trace) -> u8 {
@@ -156,7 +158,7 @@ fn print_backtrace(table_file: cli.File, dump_file: cli.File, options: Trace) ->
 
   io.with_stdout(add => {
     add("{listing.crash_text(crash)}\n")
-    listing.write_backtrace(found, labels, options.registers, text => add(text))
+    listing.write_backtrace(found, packed.detail, labels, options.registers, text => add(text))
   })
 
   if found.stop is none { 0 } else { stopped_early }
