@@ -1,16 +1,18 @@
 import ./derive { Call, Derived }
 import ./emulator
+import ./rule { Detail }
 import ./samples { build, one_body }
 
-fn backtrace_of(source: Str) -> Backtrace {
+fn backtrace_of(source: Str, detail: Detail = :full) -> Backtrace {
   program = build(source)
   crash = emulator.run(program, 1000) else panic("it didn't crash")
-  walk(unwind_table.pack(derive.derive(program)), crash)
+  full = derive.derive(program)
+  walk(unwind_table.pack(if detail is :lean { full.to_lean() } else { full }), crash)
 }
 
 // Each call's position, and why the backtrace stopped.
-fn chain(source: Str) -> (List<Int>, Stop?) {
-  found = backtrace_of(source)
+fn chain(source: Str, detail: Detail = :full) -> (List<Int>, Stop?) {
+  found = backtrace_of(source, detail)
   (found.calls.map(call => (Int(call.address) - machine.code_start) / 4), found.stop)
 }
 
@@ -182,4 +184,24 @@ test "a word that a moving sp has freed and used again isn't taken for a saved r
     addi r1, s0, 4 / push r1 / trap
     """)
     == ([20, 9], :base_unavailable(:s0))
+}
+
+fn lean_chain(source: Str) -> (List<Int>, Stop?) { chain(source, :lean) }
+
+test "with a lean table, only the first frame has s0 to s4" {
+  // The dump gives that frame its base, its return address and its caller's fp.
+  sized = "start: call f / f: push lr / move fp, sp / sub sp, sp, r0 / call g"
+  in_saved = "g: move s0, sp / move s1, lr / move s2, fp / set fp, 0 / sub sp, sp, r0"
+  expect lean_chain("{sized} / {in_saved} / trap") == ([10, 4, 0], none)
+
+  // Nothing says whether a callee has left them alone.
+  expect lean_chain("{sized} / {in_saved} / call h / h: trap") == ([11, 10], :base_unavailable(:s0))
+  expect lean_chain("{sized} / g: move s1, lr / call h / h: trap") == ([7, 6], :return_unavailable)
+  expect lean_chain("{sized} / g: push lr / move s2, fp / set fp, 0 / call h / h: trap")
+    == ([9, 8, 4], :base_unavailable(:fp))
+}
+
+test "with a lean table, a start whose base is in s0 ends the chain, whatever s0 holds now" {
+  start = "start: move s0, sp / set r0, -16 / and sp, sp, r0 / call f"
+  expect lean_chain("{start} / f: push s0 / set s0, 1 / trap") == ([6, 3], none)
 }

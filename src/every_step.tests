@@ -3,11 +3,11 @@
 import random { Rng }
 import ./assembler
 import ./backtrace { Backtrace, Stop }
-import ./derive
+import ./derive { Derived }
 import ./emulator { Emulator }
 import ./machine { Register }
 import ./names { Symbol }
-import ./rule { Reason }
+import ./rule { Detail, Place, Reason }
 import ./samples { build }
 import ./unwind_table
 
@@ -317,11 +317,13 @@ fn check_nothing_is_false(found: Backtrace, real: [Call]) {
 const max_steps = 600
 
 // Passes `check` each backtrace, and the calls that are really in progress.
-fn at_every_step(seed: u32, mix: Mix, check: fn(Backtrace, [Call])) {
+fn at_every_step(seed: u32, mix: Mix, detail: Detail, check: fn(Backtrace, [Call])) {
   source = generate(seed, mix)
   program = build(source)
   symbols = assembler.assemble(source).symbols
-  packed = unwind_table.from_file(unwind_table.pack(derive.derive(program)).to_file())
+  full = derive.derive(program)
+  file = unwind_table.pack(if detail is :lean { full.to_lean() } else { full }).to_file()
+  packed = unwind_table.from_file(file)
   var running = Emulator(program), callers = List<Call>()
   for _ in 0..max_steps {
     doubt = doubt_at(symbols, running.pc)
@@ -343,18 +345,18 @@ test "at every instruction, the backtrace is the real chain of calls" (
   seed: u32,
   has_doubts: Bool,
 ) {
-  at_every_step(seed, if has_doubts { :with_doubts } else { :plain }, check_backtrace)
+  at_every_step(seed, if has_doubts { :with_doubts } else { :plain }, :full, check_backtrace)
 }
 
-test "no backtrace is false where a moving sp frees saved words" (seed: u32) {
-  at_every_step(seed, :with_reuse, check_nothing_is_false)
+test "no backtrace is false where a moving sp frees saved words" (seed: u32, detail: Detail) {
+  at_every_step(seed, :with_reuse, detail, check_nothing_is_false)
 }
 
 // A change to the generator could otherwise leave the tests above with little to check.
 test "the programs reach deep chains, and each unknown range both at the crash and in a caller" {
   var endings = Set<(Stop?, Bool)>(), deepest = 0
   for seed in 0..u32(12) {
-    at_every_step(seed, :with_doubts, (found, real) => {
+    at_every_step(seed, :with_doubts, :full, (found, real) => {
       check_backtrace(found, real)
       endings.add((found.stop, found.calls.size > 1))
       deepest = max(deepest, found.calls.size)
@@ -365,4 +367,67 @@ test "the programs reach deep chains, and each unknown range both at the crash a
   for stop in [none, Stop.unknown(:paths_disagree), :unknown(:base_lost)] {
     expect endings.has((stop, false)) and endings.has((stop, true))
   }
+}
+
+// With a lean table, the backtrace is the real one as far as the first caller whose full rule needs
+// one of s0 to s4, or an fp that was kept there.
+fn check_lean_backtrace(found: Backtrace, real: [Call], full: Derived) {
+  var known = copy Register.all[..]
+  for depth, call in real {
+    shown = found.calls[depth]
+    expect shown.address == call.address and shown.sp == call.registers[Int(Register.sp)]
+    for register in saved_registers {
+      expect shown.get(register)
+        == if known.has(register) { call.registers[Int(register)] } else { none }
+    }
+
+    stop: Stop? = match full.rule_at((Int(call.address) - machine.code_start) / 4) {
+      :outermost(_) => none
+      :unknown(reason) => :unknown(reason)
+      :known(frame) if not known.has(frame.base.register) => :base_unavailable(frame.base.register)
+      :known(frame) if not is_found(frame.places[0], known) => :return_unavailable
+      :known(frame) => {
+        known = if is_found(frame.places[6], known) { [:sp, :fp] } else { [:sp] }
+        continue
+      }
+    }
+
+    expect found.calls.size == depth + 1 and found.stop == stop
+    expect stop is not none or found.calls.size == real.size
+    return
+  }
+
+  panic("no frame is outermost")
+}
+
+fn is_found(place: Place, known: [Register]) -> Bool {
+  place is :on_stack(_) or (place is :in_register(register) and known.has(register))
+}
+
+// Returns how each backtrace ended, and how many frames it had.
+fn check_lean_table(seed: u32, mix: Mix) -> Set<(Stop?, Int)> {
+  full = derive.derive(build(generate(seed, mix)))
+  var endings = Set<(Stop?, Int)>()
+  at_every_step(seed, mix, :lean, (found, real) => {
+    check_lean_backtrace(found, real, full)
+    endings.add((found.stop, found.calls.size))
+  })
+
+  endings
+}
+
+test "at every instruction, a lean table gives the real calls until one needs s0 to s4" (
+  seed: u32,
+  has_doubts: Bool,
+) {
+  _ = check_lean_table(seed, if has_doubts { :with_doubts } else { :plain })
+}
+
+test "with lean tables, the programs reach deep chains, and callers that need s0 to s4" {
+  var endings = Set<(Stop?, Int)>()
+  for seed in 0..u32(12) { endings.add_all(check_lean_table(seed, :plain)) }
+
+  expect endings.any(((stop, count)) => stop is none and count >= 5)
+  expect endings.any(((stop, _)) => stop is some(:base_unavailable(_)))
+  expect endings.any(((stop, _)) => stop is some(:return_unavailable))
 }

@@ -43,6 +43,14 @@ ln names app.names
   printf 'in ./dump\nin dump\n\n2 dumps in 1 group, 0 files skipped\n'
 } | cmp - report
 
+# The lean table is smaller, and gives the same backtrace.
+"$PROGRAM" derive program -o lean --lean 2> summary
+grep -q '^4,194,304 instructions' summary
+test "$(wc -c < lean)" -lt "$(wc -c < table)"
+"$PROGRAM" show lean | sed 1d | cut -c 24- > lean_rules
+"$PROGRAM" show table | cut -c 24- | sed 's/ s[0-4]=[^ ]*//g' | uniq | cmp - lean_rules
+"$PROGRAM" trace lean dump --names names | cmp - out
+
 echo halt >> source
 if "$PROGRAM" assemble source -o program 2> err; then exit 1; fi
 grep -q 'at most 4,194,304 instructions' err
