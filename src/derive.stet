@@ -34,12 +34,14 @@ pub spec fn Derived.fits(self, call: Call, at: Int) -> Bool {
     }
 }
 
-// No rule has two numbers, and the calls are in order and in the code.
+// No rule has two numbers or says more than its detail allows, and the calls are in order and in
+// the code.
 pub spec fn Derived.is_tidy(self) -> Bool {
   (every j in 0..@rules.size {
     every i in 0..j { @rules[i] != @rules[j] }
   })
     and @rules.size <= u32.max_value()
+    and (@detail is :full or every rule in @rules { rule.is_lean() })
     and are_in_order(@calls)
     and (every call in @calls {
       call.at < @rule_numbers.size
@@ -64,7 +66,7 @@ spec fn is_call_in(program: Program, call: Call) -> Bool {
 
 pub fn derive(program: Program) -> Derived {
   claim result.program == program.id and result.rule_numbers.size == program.code.size
-  claim result.is_tidy()
+  claim result.is_tidy() and result.detail is :full
   claim every call in result.calls { is_call_in(program, call) }
   claim never panics
   claim terminates
@@ -112,8 +114,30 @@ pub fn derive(program: Program) -> Derived {
 
 // Leaves s0 to s4 out of every rule. Rules that are then the same get one number.
 pub fn Derived.to_lean(take self) -> Derived {
+  proved require @is_tidy()
+  claim result.is_tidy() and result.detail is :lean
+  claim result.rule_numbers.size == (old self).rule_numbers.size
+  claim every at in 0..result.rule_numbers.size {
+    result.rule_at(at).is_lean_form_of((old self).rule_at(at))
+  }
+
+  claim result.program == old @program
+    and result.calls == old @calls
+    and result.bodies == old @bodies
+  claim never panics
+  claim terminates
+
   var numbers = Map<Rule, u32>(), renumbered = List<u32>()
-  for rule in @rules {
+  for done, rule in @rules {
+    invariant renumbered.size == done and numbers.size <= done
+    invariant every lean, number in numbers {
+      lean.is_lean() and numbers.keys().get(number) == lean
+    }
+
+    invariant every i in 0..done {
+      numbers.keys().get(renumbered[i]) is some(lean) and lean.is_lean_form_of(@rules[i])
+    }
+
     renumbered.push(numbers.get_or_insert(rule.to_lean(), u32(numbers.size)))
   }
 

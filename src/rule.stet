@@ -42,7 +42,28 @@ pub fn Detail.default_place(self, register: Register) -> Place {
   if @leaves_out(register) { :lost } else { :in_register(register) }
 }
 
+// The rule says nothing of where s0 to s4 are.
+pub spec fn Rule.is_lean(self) -> Bool {
+  if self is :known(frame) {
+    every kept in 1..6 { frame.places[kept] is :lost }
+  }
+}
+
+// It's lean, with the other's base, return address and fp. One that's outermost or unknown is the
+// same as the other.
+pub spec fn Rule.is_lean_form_of(self, full: Rule) -> Bool {
+  :known(whole) = full else return self == full
+  self is :known(frame)
+    and @is_lean()
+    and frame.base == whole.base
+    and frame.places[0] == whole.places[0]
+    and frame.places[6] == whole.places[6]
+}
+
 pub fn Rule.to_lean(self) -> Rule {
+  claim result.is_lean_form_of(self)
+  claim (result == self) == @is_lean()
+
   :known(frame) = self else return self
   var places = frame.places
   for kept, register in kept_registers {

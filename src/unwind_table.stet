@@ -26,6 +26,7 @@ pub type Table {
   // These hold whether the table was packed or read from a file.
   claim @rules.size <= u32.max_value() and @rule_numbers.is_valid(@code_size, @rules.size)
   claim are_row_rules(@rule_numbers.numbers, @rules)
+  claim @detail is :full or every rule in @rules { rule.is_lean() }
   claim @calls.is_valid(@code_size)
     and numbers.are_below(@call_targets, @calls.count(), @code_size + 1)
   claim @bodies.is_valid(@code_size, @code_size) and @addressed.is_valid(@code_size)
@@ -39,6 +40,7 @@ spec fn are_row_rules(rows: [u32], rules: [Rule]) -> Bool {
 pub fn pack(derived: Derived) -> Table {
   proved require derived.is_tidy()
   claim result.program == derived.program and result.code_size == derived.rule_numbers.size
+  claim result.detail == derived.detail
   claim every at: Position {
     if at < result.code_size { result.lookup(at) == derived.rule_at(at) }
   }
