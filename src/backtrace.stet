@@ -1,6 +1,7 @@
 // Walks a dump's chain of calls, with nothing but the table to go by.
-part backtrace_spec
+part backtrace_lean, backtrace_spec
 
+import ./derive { Derived }
 import ./dump { Dump }
 import ./machine { Position, Register, word_text }
 import ./rule { Base, Frame, Place, Reason, Rule, kept_count, kept_registers, return_address }
@@ -56,6 +57,15 @@ pub fn walk(packed: Table, crash: Dump) -> Backtrace fails WrongTable {
   claim if succeeds {
     every depth in 1..result.calls.size {
       is_caller(packed, crash, result.calls[depth - 1], result.calls[depth])
+    }
+  }
+
+  // A lean table never gives a caller a value for one of s0 to s4.
+  claim if succeeds and packed.detail is :lean {
+    every depth in 1..result.calls.size {
+      every register: Register {
+        if register is :s0 | :s1 | :s2 | :s3 | :s4 { result.calls[depth].get(register) is none }
+      }
     }
   }
 
