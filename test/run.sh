@@ -23,6 +23,15 @@ division by zero at 0x00010058
 exit 0
 END
 
+"$PROGRAM" derive program -o lean --lean 2> out
+"$PROGRAM" lookup table 0x10058 >> out
+"$PROGRAM" lookup lean 0x10058 >> out
+diff - out <<END
+27 instructions in 16 rows and 109 bytes
+base=sp+12 return=lr s0=[base-8]
+base=sp+12 return=lr
+END
+
 trace_example dispute
 diff - out <<END
 trap at 0x00010018
