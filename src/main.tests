@@ -724,3 +724,12 @@ test "a lean table stops at a caller that needs one of s0 to s4, and says so" wi
     }
   })
 }
+
+test "names that are left from an earlier build are refused" with scenarios {
+  with_sample(() => {
+    write_file("b.s", "start: call mid\nhalt\nmid: trap")
+    expect run_command("assemble b.s -o b.program --names b.names") == CommandResult {}
+    crash_other("start: call g / halt / f: push lr / pop lr / ret / g: trap")
+    expect run_command("triage b.table b.dump") == refused("b.names: it's for another program")
+  })
+}
