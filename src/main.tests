@@ -2,6 +2,7 @@
 import codec
 import random
 import server/scenarios { CommandResult, read_file, read_file_bytes, run_command, write_file }
+import ./machine { Instruction }
 
 const sample = """
   start:
@@ -731,5 +732,56 @@ test "names that are left from an earlier build are refused" with scenarios {
     expect run_command("assemble b.s -o b.program --names b.names") == CommandResult {}
     crash_other("start: call g / halt / f: push lr / pop lr / ret / g: trap")
     expect run_command("triage b.table b.dump") == refused("b.names: it's for another program")
+  })
+}
+
+// Makes NAME.program and its names, dump and both kinds of table. Its one function is `in_NAME`.
+fn make_build(name: Str, code: [Instruction]) {
+  words = code.filter_map(it => machine.encode(it, 0)).map(word => "word {word}\n")
+  write_file("{name}.s", "start: in_{name}: trap\n{words.join("")}")
+  for command in [
+    "assemble {name}.s -o {name}.program --names {name}.names",
+    "derive {name}.program -o {name}.table",
+    "derive {name}.program -o lean/{name}.table --lean",
+    "run {name}.program -o {name}.dump",
+  ] {
+    expect run_command(command).exit_code == 0
+  }
+}
+
+// Each way to have a.program labeled, with the names that it reads.
+const labeling_commands: List<(Text, Text)> = [
+  ("list a.program --names a.names", "a.names"),
+  ("show a.table --names a.names", "a.names"),
+  ("show lean/a.table --names a.names", "a.names"),
+  ("trace a.table a.dump --names a.names", "a.names"),
+  ("trace lean/a.table a.dump --names a.names", "a.names"),
+  ("triage a.table a.dump", "a.names"),
+  ("triage lean/a.table a.dump", "lean/a.names"),
+]
+
+test "the names that assemble writes label a program just if it's theirs" (
+  code: List<Instruction>,
+  at: u8,
+  change: Instruction?,
+) with scenarios {
+  // The two builds differ in at most one instruction.
+  var changed = copy code
+  if change is some(new) {
+    if at < code.size { changed[at] = new } else { changed.push(new) }
+  }
+
+  scenarios.run(main, autostart: false, files: [("lean/a.names", "")], () => {
+    make_build("a", code)
+    make_build("b", changed)
+    for (command, names_path) in labeling_commands {
+      write_file(names_path, contents_of("b.names"))
+      result = run_command(command)
+      if contents_of("a.program") == contents_of("b.program") {
+        expect result.exit_code == 0 and result.stdout.contains("in_b")
+      } else {
+        expect result == refused("{names_path}: it's for another program")
+      }
+    }
   })
 }
