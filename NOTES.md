@@ -18,6 +18,7 @@ None.
 12. Every instruction has the same base, return address and `fp` in a lean table as in the full one.
 13. A lean table is never taken for a full one, and a register that it leaves out is never taken to be still in place.
 14. Without `--lean`, a table's bytes and every answer from it are as they were before there were lean tables, and those older tables can still be read.
+15. Names that say they're for one program never label another.
 
 ## Other rules
 - The code that's studied is what can be reached from the entry, by calls, jumps and `addr`. The rest is unknown, as is whatever follows a `call` that can never return.
@@ -28,7 +29,8 @@ None.
 - After a call to a function that's seen to return with `sp` at the wrong offset, `sp` isn't trusted. Any other function is taken to keep the convention, even one with an unknown range.
 - At most four saved copies of one register are remembered at a time.
 - A table's file in which neighboring rows have the same rule is refused as damaged. So is a lean table's that gives a place for one of `s0` to `s4`.
-- A table in the first format, which didn't say what each call calls, is refused with exit code 2 and a message that says to derive it again. Programs, dumps and names files have only ever had one format.
+- A table in the first format, which didn't say what each call calls, is refused with exit code 2 and a message that says to derive it again. Programs and dumps have only ever had one format.
+- A names file's `program` line may be anywhere in it, and if there are several, each has to match. One without all 16 digits is a bad line. `trace` checks the names against the table, before it checks the dump.
 - A return address that follows no studied call "doesn't follow a call". One that follows a call that doesn't fit "follows a call to other code".
 - A backtrace counts as whole only if its last frame's base is the top of the stack, or that frame is outermost and has no base that can be recovered. Then nothing shows whether an overwritten return address, whose call fits, has skipped some frames. With a lean table, that includes a start whose base is given from one of `s0` to `s4`, unless it's #0.
 - Without `--registers`, more than three frames in a row at one address are folded into one and a count.

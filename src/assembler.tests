@@ -1,3 +1,5 @@
+import ./program
+
 fn instructions(source: Str) -> List<Instruction> {
   words = assemble(source).words
   List.filled_by(words.size, at => machine.decode(words[at], u32(at)))
@@ -50,7 +52,8 @@ test "a label with a dot is local, and isn't a symbol" {
   source = "f: ret\n.end: jump .end\nstart: jump .end\n.end: halt"
   expect instructions(source) == [:ret, :jump(1), :jump(3), :halt]
   expect assemble(source).entry == 2
-  expect names.to_file(assemble(source).symbols) == "0x00010000 f\n0x00010008 start\n"
+  expect names.to_file(assemble(source).symbols, program.ProgramId(0xab))
+    == "program 00000000000000ab\n0x00010000 f\n0x00010008 start\n"
 }
 
 fn problem_with(line: Str) -> Problem? {

@@ -13,7 +13,7 @@ import ./machine
 import ./names { Names }
 import ./outline { Limit }
 import ./pile { FilePath, Pile }
-import ./program
+import ./program { ProgramId }
 import ./unwind_table { Table }
 
 // Derives unwind tables from the Tern machine's code, and prints backtraces from its crash dumps.
@@ -102,9 +102,13 @@ fn dispatch(command: Command) -> u8 {
 fn assemble(source: cli.File, options: Assemble) {
   text = io.read_text(source.path())
   assembly = assembler.assemble(text) catch e { fail refusal(source, "{e}") }
-  save(options.out, program.to_file(assembly.entry, assembly.words), keep: [source])
+  contents = program.to_file(assembly.entry, assembly.words)
+  save(options.out, contents, keep: [source])
   if options.names is some(file) {
-    save(file, names.to_file(assembly.symbols), keep: [source, options.out])
+    save(file, names.to_file(assembly.symbols, program.id_of(contents)), keep: [
+      source,
+      options.out,
+    ])
   }
 }
 
@@ -121,7 +125,7 @@ fn run(file: cli.File, options: Run) {
 
 fn list(file: cli.File, options: Naming) {
   code = load(file, program.from_file)
-  labels = load_names(options.names)
+  labels = load_names(options.names, code.id)
   io.with_stdout(add => listing.write_code(code, derive.derive(code), labels, text => add(text)))
 }
 
@@ -135,7 +139,7 @@ fn write_table(file: cli.File, options: Derive) {
 
 fn show(file: cli.File, options: Naming) {
   packed = load(file, unwind_table.from_file)
-  labels = load_names(options.names)
+  labels = load_names(options.names, packed.program)
   io.with_stdout(add => listing.write_rows(packed, labels, text => add(text)))
 }
 
@@ -151,7 +155,7 @@ fn lookup(file: cli.File, text: Str) {
 fn print_backtrace(table_file: cli.File, dump_file: cli.File, options: Trace) -> u8 {
   packed = load(table_file, unwind_table.from_file)
   crash = load(dump_file, dump.from_file)
-  labels = load_names(options.names)
+  labels = load_names(options.names, packed.program)
   found = backtrace.walk(packed, crash) catch _ {
     fail refusal(dump_file, "it isn't from the program that {table_file.text()} describes")
   }
@@ -172,7 +176,7 @@ fn triage(given: [cli.File], options: Triage) -> u8 {
   used = pile.used_tables()
   var labels = Map<FilePath, Names>()
   for file in files {
-    if used.has(path_of(file)) { labels[path_of(file)] = names_beside(file) }
+    if used.get(path_of(file)) is some(id) { labels[path_of(file)] = names_beside(file, id) }
   }
 
   io.with_stdout(add => listing.write_report(pile, labels, options.all, add))
@@ -223,12 +227,12 @@ fn use_or_skip(edit pile: Pile, file: cli.File, use: fn(edit Pile, [u8]) fails B
 
 fn read_all(file: cli.File) -> List<u8> { io.reader(file.path()).read_all() }
 
-fn load_names(named: cli.File?) -> Names {
+fn load_names(named: cli.File?, labeled: ProgramId) -> Names {
   file = named else return Names.empty()
-  read_names(file.path(), file.text())
+  read_names(file.path(), file.text(), labeled)
 }
 
-fn names_beside(table_file: cli.File) -> Names {
+fn names_beside(table_file: cli.File, labeled: ProgramId) -> Names {
   stem = table_file.text().strip_suffix(".table") else return Names.empty()
   given = table_file.setting()
 
@@ -239,12 +243,14 @@ fn names_beside(table_file: cli.File) -> Names {
     "{given.with_extension("names") else panic("the table's path ends in a name")}"
   }
 
-  read_names(path, "{stem}.names") catch io.Error { reason: :missing, .. } { Names.empty() }
+  read_names(path, "{stem}.names", labeled) catch io.Error { reason: :missing, .. } {
+    Names.empty()
+  }
 }
 
-fn read_names(path: Path, shown_path: Str) -> Names {
+fn read_names(path: Path, shown_path: Str, labeled: ProgramId) -> Names {
   text = io.read_text(path)
-  names.from_file(text) catch e { fail Refusal { message: "{shown_path}: {e}" } }
+  names.from_file(text, labeled) catch e { fail Refusal { message: "{shown_path}: {e}" } }
 }
 
 fn load<T: Owned>(file: cli.File, parse: fn([u8]) -> T fails BadFile) -> T {

@@ -34,7 +34,8 @@ fn refused(message: Str) -> CommandResult {
 
 test "assemble writes the names, and says where a mistake is" with scenarios {
   with_sample(() => {
-    expect read_file("a.names") == "0x00010000 start\n0x00010008 main\n0x0001001c check\n"
+    expect read_file("a.names")
+      == "program 270f3cd52139262e\n0x00010000 start\n0x00010008 main\n0x0001001c check\n"
     write_file("b.s", "start:\n  push pc")
     expect run_command("assemble b.s -o b") == refused("b.s: line 2: expected a register")
     expect run_command("assemble c.s -o c") == refused("c.s: no such file or folder")

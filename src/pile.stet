@@ -103,9 +103,9 @@ pub fn Pile.ranked_groups(self) -> List<Group> {
   ranked
 }
 
-// The paths of the tables that have traced a dump.
-pub fn Pile.used_tables(self) -> Set<FilePath> {
-  Set.of(@groups.map((_, group) => group.table_path))
+// The paths of the tables that have traced a dump, and the program that each is for.
+pub fn Pile.used_tables(self) -> Map<FilePath, ProgramId> {
+  Map.of_pairs(@groups.map((key, group) => (group.table_path, key.program)))
 }
 
 pub fn Pile.skipped_files(self) -> List<Skipped> { @skipped.sorted_by(file => file.path[..]) }

@@ -39,6 +39,8 @@ pub fn to_file(entry: Position, words: [u32]) -> List<u8> {
   envelope.seal(:program, contents)
 }
 
+pub fn id_of(file: [u8]) -> ProgramId { ProgramId(sha256.sha256(file).load_le64(0)) }
+
 pub fn from_file(file: [u8]) -> Program {
   claim never panics
   claim terminates
@@ -49,7 +51,7 @@ pub fn from_file(file: [u8]) -> Program {
     if not (entry < size <= machine.max_instructions) { fail BadFile.damaged }
 
     code = decode_all(envelope.read_words(edit input, size))
-    Program { id: ProgramId(sha256.sha256(file).load_le64(0)), entry, code }
+    Program { id: id_of(file), entry, code }
   })
 }
 
