@@ -786,3 +786,54 @@ test "the names that assemble writes label a program just if it's theirs" (
     }
   })
 }
+
+// `rec` runs three deep and then calls the function. `up` changes its argument.
+fn trace_under_recursion(function: Str, derive_option: Str) -> CommandResult {
+  crash_other("""
+    start: set r4, 3 / call rec / halt
+    rec: push lr / push fp / move fp, sp / sub sp, sp, r5
+      addi r4, r4, -1 / beq r4, r5, .leaf / call rec / jump .out
+    .leaf: call f
+    .out: move sp, fp / pop fp / pop lr / ret
+    up: load r0, [sp+0] / load r0, [r0+0] / store r0, [sp+0] / ret
+    f: {function}
+    """)
+  expect run_command("derive b.program -o b.table {derive_option}").exit_code == 0
+  run_command("trace b.table b.dump --registers")
+}
+
+// Each caller's address and fp, and any line that says why the backtrace stopped.
+fn callers_in(result: CommandResult) -> Text {
+  words = result.stdout.lines()[3..].map(line => {
+    if line.starts_with("stopped") { line } else { line.words().get(1) else "" }
+  })
+
+  "{words.join(" ")}, exit {result.exit_code}"
+}
+
+const lost_fp =
+  "0x0001002c fp=? stopped at #1: the frame depends on fp, which can't be recovered, exit 1"
+
+test "a changed argument that's popped into fp doesn't hide the copy in s1" with scenarios {
+  with_sample(() => {
+    function = """
+      push lr / push s1 / move s1, fp / push fp / call up / pop fp
+      div r0, r0, r5 / move fp, s1 / pop s1 / pop lr / ret
+      """
+    expect callers_in(trace_under_recursion(function, each("", "--lean")))
+      == "0x0001002c fp=0x7fffffe8 0x00010024 fp=0x7ffffff0 0x00010024 fp=0x7ffffff8 "
+        + "0x00010004 fp=0x0, exit 0"
+    expect run_command("lookup b.table 0x10068").stdout.ends_with(" fp=s1\n")
+  })
+}
+
+test "a changed argument that's popped into a scratch register isn't the save" with scenarios {
+  with_sample(() => {
+    function = """
+      push lr / push s1 / move s1, sp / push fp / call up / pop r2
+      sub sp, sp, r5 / push fp / set fp, 1 / div r0, r0, r5
+      pop fp / move sp, s1 / pop s1 / pop lr / ret
+      """
+    expect callers_in(trace_under_recursion(function, each("", "--lean"))) == lost_fp
+  })
+}
