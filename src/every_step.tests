@@ -270,7 +270,7 @@ fn generate(seed: u32, mix: Mix) -> Text {
   }
 
   writer.add("ret")
-  writer.lines.join("\n").replace("/", "\n")
+  writer.lines.join("\n")
 }
 
 // Why the instruction has to be unknown, going by the generator's labels and not by any analysis.
@@ -282,7 +282,7 @@ fn doubt_at(symbols: [Symbol], address: u32) -> Reason? {
 const digits = ascii_set("0123456789")
 
 // A call in progress, with its registers as they were at the address.
-type Call { address: u32, registers: [u32; machine.register_count], doubt: Reason? }
+pub type Call { address: u32, registers: [u32; machine.register_count], doubt: Reason? }
 
 // `real` is the calls in progress, from the innermost.
 fn check_backtrace(found: Backtrace, real: [Call]) {
@@ -298,7 +298,7 @@ fn check_backtrace(found: Backtrace, real: [Call]) {
 
 // Where the code doesn't show which word was freed, a backtrace may lack a register, and stop if it
 // needs that one. All that it does say has to be true.
-fn check_nothing_is_false(found: Backtrace, real: [Call]) {
+pub fn check_nothing_is_false(found: Backtrace, real: [Call]) {
   if found.stop is some(stop) {
     expect stop is :unknown(:return_lost) | :return_unavailable | :base_unavailable(_)
   } else {
@@ -318,9 +318,12 @@ const max_steps = 600
 
 // Passes `check` each backtrace, and the calls that are really in progress.
 fn at_every_step(seed: u32, mix: Mix, detail: Detail, check: fn(Backtrace, [Call])) {
-  source = generate(seed, mix)
+  step_through(generate(seed, mix), detail, check)
+}
+
+pub fn step_through(source: Str, detail: Detail, check: fn(Backtrace, [Call])) {
   program = build(source)
-  symbols = assembler.assemble(source).symbols
+  symbols = assembler.assemble(source.replace("/", "\n")).symbols
   full = derive.derive(program)
   file = unwind_table.pack(if detail is :lean { full.to_lean() } else { full }).to_file()
   packed = unwind_table.from_file(file)

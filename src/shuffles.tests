@@ -1,0 +1,173 @@
+// Generates functions that shuffle one of their caller's values among registers and words, and
+// spoil the copies that they don't need, within the calling convention and README.md's two limits.
+// Each is stopped at every instruction, and no frame or register may be false.
+import random { Rng }
+import ./every_step { check_nothing_is_false, step_through }
+import ./machine { Register, volatile_registers }
+import ./rule { Detail }
+
+// The frame's words are numbered from the highest.
+const word_count = 6
+
+// How an instruction finds a word.
+type Route = frame_register | sp | pointer
+
+type Spoiler = store(Route) | callee | pushes
+
+type Action =
+  | move(to: Register, from: Register)
+  | overwrite(Register)
+  | store(Register, word: Int, Route)
+  | load(Register, word: Int, Route)
+  | spoil(word: Int, Spoiler)
+
+type Word =
+  | junk
+  | copy_of
+  | changed  // It had a copy, and the code doesn't show that it was spoiled.
+
+// Where the value really is.
+type World {
+  own: Register,
+  is_sized: Bool,  // By a register, so that sp is at no fixed distance from the frame.
+  holders: Set<Register>,
+  keepers: Set<Register>,  // The holders that got the value by moves alone.
+  words: [Word; word_count] = [Word.junk; word_count],
+}
+
+// Whether the code shows which word is meant.
+fn World.shows(self, route: Route) -> Bool {
+  route is :frame_register or (route is :sp and not @is_sized)
+}
+
+fn World.put(edit self, register: Register, has_value: Bool, is_keeper: Bool = false) {
+  if has_value { @holders.add(register) } else { @holders.swap_remove(register) }
+  if is_keeper { @keepers.add(register) } else { @keepers.swap_remove(register) }
+}
+
+fn World.spoil(edit self, word: Int, is_shown: Bool) {
+  if is_shown { @words[word] = :junk }
+  if @words[word] is :copy_of { @words[word] = :changed }
+}
+
+fn World.run(edit self, action: Action) {
+  match action {
+    :move(to, from) => @put(to, @holders.has(from), @keepers.has(from))
+    :overwrite(register) => @put(register, false)
+    :store(register, word, _) if @holders.has(register) => @words[word] = :copy_of
+    :store(_, word, route) | :spoil(word, :store(route)) => @spoil(word, @shows(route))
+    :load(register, word, _) => @put(register, @words[word] is :copy_of)
+    :spoil(word, :pushes) => for freed in word..word_count { @spoil(freed, not @is_sized) }
+    :spoil(word, :callee) => {
+      @spoil(word, false)
+      for register in volatile_registers { @put(register, false) }
+    }
+  }
+}
+
+fn World.highest(self) -> Int? { @words.find_where(word => word is :copy_of | :changed) }
+
+// Whether the function may take the action, whatever it leads to.
+fn World.may(self, action: Action) -> Bool {
+  match action {
+    // A save is made in plain sight, from a register that plainly has the value.
+    :store(register, _, route) if @holders.has(register) => @keepers.has(register) and @shows(route)
+    else => true
+  }
+}
+
+// The value isn't lost. Unless a saved register keeps it, the highest copy isn't changed.
+fn World.is_within_limits(self) -> Bool {
+  if @keepers.any(register => not volatile_registers.has(register)) { return true }
+
+  highest = @highest() else return not @holders.is_empty()
+  @words[highest] is :copy_of
+}
+
+fn World.restore(self, route: Route) -> Action {
+  if @holders.has(@own) { return :move(@own, @own) }
+  if @holders.keys().first() is some(holder) { return :move(@own, holder) }
+  :load(@own, @highest() else panic("the value is somewhere"), route)
+}
+
+// r5 is always 0.
+fn access(mnemonic: Str, register: Register, word: Int, route: Route) -> Text {
+  above_sp = 4 * (word_count - 1 - word)
+  match route {
+    :frame_register => "{mnemonic} {register.name}, [s1-{4 * word + 4}]"
+    :sp => "{mnemonic} {register.name}, [sp+{above_sp}]"
+    :pointer => "add r1, sp, r5 / {mnemonic} {register.name}, [r1+{above_sp}]"
+  }
+}
+
+fn code_of(action: Action) -> Text {
+  match action {
+    :move(to, from) => "move {to.name}, {from.name}"
+    :overwrite(register) => "set {register.name}, 1"
+    :store(register, word, route) => access("store", register, word, route)
+    :load(register, word, route) => access("load", register, word, route)
+    :spoil(word, :store(route)) => access("store", :r7, word, route)
+    :spoil(word, :callee) => "call spoil{word}"
+    :spoil(word, :pushes) =>
+      "addi sp, sp, {4 * (word_count - word)}" + " / push r7".repeat(word_count - word)
+  }
+}
+
+fn pick<T: Copy + Owned>(edit rng: Rng, choices: [T]) -> T { choices[rng.below(choices.size)] }
+
+fn draw_action(edit rng: Rng, own: Register, words: [Int]) -> Action {
+  registers = [own, own, own, :r2, :s2, :s3]
+  register = pick(edit rng, registers)
+  word = pick(edit rng, words)
+  route = pick(edit rng, Route.all)
+  spoiler = pick(edit rng, [Spoiler.store(pick(edit rng, Route.all)), :callee, :pushes])
+  match rng.below(11) {
+    0 | 1 => :move(register, pick(edit rng, registers))
+    2 | 3 => :overwrite(register)
+    4..=6 => :store(register, word, route)
+    7 | 8 => :load(register, word, route)
+    else => :spoil(word, spoiler)
+  }
+}
+
+// Shuffles the value, and then puts it back in its own register.
+fn shuffle(edit rng: Rng, own: Register, is_sized: Bool) -> Text {
+  words = rng.sample(List.filled_by(word_count, word => word), pick(edit rng, [1, 2, 3]))
+  var world = World { own, is_sized, holders: Set.of([own]), keepers: Set.of([own]) }
+  var lines = List<Text>()
+  for _ in 0..rng.between(4, 24) {
+    action = draw_action(edit rng, own, words)
+    var next = copy world
+    next.run(action)
+    if world.may(action) and next.is_within_limits() {
+      world = next
+      lines.push(code_of(action))
+    }
+  }
+
+  lines.push(code_of(world.restore(pick(edit rng, Route.all))))
+  lines.join(" / ")
+}
+
+// The start traps if the function has broken the convention, which fails the test.
+fn generate(edit rng: Rng) -> Text {
+  own = pick(edit rng, [Register.lr, :s0, :fp])
+  is_sized = rng.chance(0.5)
+  (save_lr, restore_lr) = if own is :lr { ("", "") } else { ("push lr", "pop lr") }
+  callees = List.filled_by(word_count, at => "spoil{at}: {access("store", :r7, at, :sp)} / ret")
+  """
+    start: set s0, 7 / set fp, 8 / set r7, 9 / call f
+    set r0, 7 / bne s0, r0, .broken / set r0, 8 / bne fp, r0, .broken / halt / .broken: trap
+    f: {save_lr} / push s1 / push s2 / push s3 / move s1, sp / addi sp, sp, -{4 * word_count}
+    {if is_sized { "sub sp, sp, r5" } else { "" }} / {shuffle(edit rng, own, is_sized)}
+    move sp, s1 / pop s3 / pop s2 / pop s1 / {restore_lr} / {pick(edit rng, ["ret", "ret", "halt"])}
+    {callees.join("\n")}
+    """
+}
+
+test "nothing is false, wherever a function keeps its caller's value" (seed: u32, detail: Detail) {
+  var rng = random.new(seed)
+  for _ in 0..10 {
+    step_through(generate(edit rng), detail, check_nothing_is_false)
+  }
+}
