@@ -17,13 +17,14 @@ None.
 11. In a report, a backtrace that stopped or was cut never looks whole.
 12. Every instruction has the same base, return address and `fp` in a lean table as in the full one.
 13. A lean table is never taken for a full one, and a register that it leaves out is never taken to be still in place.
-14. Without `--lean`, a table's bytes and every answer from it are as they were before there were lean tables, and those older tables can still be read.
+14. A full table has the format that it had before there were lean tables, and every table in that format still reads as it did.
 15. Names that say they're for one program never label another.
 
 ## Other rules
 - The code that's studied is what can be reached from the entry, by calls, jumps and `addr`. The rest is unknown, as is whatever follows a `call` that can never return.
 - The base is given from `sp` if possible, then from `fp`, and then from any other register at a fixed distance from it.
 - A value from the function's entry is looked for in a saved register if one still has it, then in the highest word that has it, and then in a scratch register. So a register that's been pushed but not yet changed is `?` if a callee overwrites it without saving it.
+- A call, or a store that can't be placed in the frame, may change any word that isn't the only place that has its value, not counting scratch registers. Loading such a word only gives the value back if it's the highest copy and no other register has it.
 - An instruction is also unknown if no register is at a fixed distance from the base, or if no one place has the return address on every path. A saved register with no such place is only marked `?`. But code that only runs in the program's first frame is outermost in both cases, and is only unknown where its paths disagree.
 - While `sp` is at no fixed distance from the frame, a register's saved word is forgotten once the register may have been loaded from it and `sp` may then have risen. Any `pop` or load through that `sp` may be such a load, unless it's of one of the last eight words that were pushed through it.
 - After a call to a function that's seen to return with `sp` at the wrong offset, `sp` isn't trusted. Any other function is taken to keep the convention, even one with an unknown range.

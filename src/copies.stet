@@ -29,8 +29,8 @@ const max_pushed = 8
 // are freed. But a function needs a saved word until it has loaded the register back.
 pub type Copies {
   holders: [Registers; kept_count],
-  doubted: Registers,  // The holders that got their copy from a word that may not be a save.
   saves: List<Save>,  // From the highest offset down.
+  doubted: Registers,  // The kept registers whose words may have been changed, as spare copies.
   reloaded: Registers,  // The kept registers that may have been loaded back since they were saved.
   pushed: u8,  // So many words from a moving sp up were pushed through it, and aren't saves.
   is_outermost: Bool,
@@ -72,10 +72,11 @@ pub fn Copies.on_entry(is_outermost: Bool) -> Copies {
 
   var holders = [Registers(0); kept_count]
   for kept, register in kept_registers { holders[kept] = bit(register) }
-  Copies { holders, doubted: 0, saves: [], reloaded: 0, pushed: 0, is_outermost }
+  Copies { holders, saves: [], doubted: 0, reloaded: 0, pushed: 0, is_outermost }
 }
 
 fn bit(register: Register) -> Registers { u16(1) << Int(register) }
+fn own_bit(kept: Kept) -> Registers { bit(kept_registers[kept]) }
 
 const outlasts_calls: Registers = ~u16(machine.volatile_registers.sum(bit))
 
@@ -144,7 +145,7 @@ pub fn Copies.step(edit self, instruction: Instruction, layout: Layout) {
   }
 
   match instruction {
-    :add_immediate(a, b, 0) => @put(a, @kept_in(b), is_doubted: @doubted & bit(b) != 0)
+    :add_immediate(a, b, 0) => @put(a, @kept_in(b))
     :set(a, _) | :add_immediate(a, _, _) | :compute(_, a, _, _) | :function_address(a, _) =>
       @put(a, none)
     :load(a, b, n) => @load(a, layout.accessed, if b is :sp { n } else { none })
@@ -157,7 +158,10 @@ pub fn Copies.step(edit self, instruction: Instruction, layout: Layout) {
       @put(:sp, none)
       @load(a, layout.accessed, 0)
     }
-    :call(_) | :call_register(_) => @forget_scratch()
+    :call(_) | :call_register(_) => {
+      @forget_scratch()
+      @doubt_spare_words()
+    }
     :jump(_) | :switch(_, _) | :branch(_, _, _, _) | :ret | :halt | :trap | :illegal(_) => {}
   }
 
@@ -187,14 +191,25 @@ fn Copies.follow_moving_sp(edit self, instruction: Instruction) {
     return
   }
 
-  // Any word that's no longer needed may have been freed, and a doubted copy can't stand in for it.
+  // Any word that's no longer needed may have been freed.
   reloaded = @reloaded
   @saves.retain(save => reloaded & bit(kept_registers[save.kept]) == 0)
+  @pushed = 0
+}
+
+// A callee or a store that can't be placed may change any word, unless nothing else has its value.
+fn Copies.doubt_spare_words(edit self) {
+  claim identical(self, Copies { ..old self, doubted: @doubted })
+
+  var seen = Registers(0)
   for kept, register in kept_registers {
-    if reloaded & bit(register) != 0 { @holders[kept] = @trusted(u8(kept)) }
+    if @holders[kept] & outlasts_calls != 0 { seen |= bit(register) }
   }
 
-  @pushed = 0
+  for save in @saves {
+    @doubted |= seen & own_bit(save.kept)
+    seen |= own_bit(save.kept)
+  }
 }
 
 // It's negative if the instruction lowers sp, and none if it may move sp by any amount.
@@ -235,26 +250,26 @@ fn Copies.kept_at(self, accessed: i32?) -> Kept? {
   @saves.first_where(save => save.offset == offset)?.kept
 }
 
-// `from_sp` is the word's offset from sp, if it's read through sp.
+// A word that may have been changed only gives a copy if it's taken for the save, and nothing else
+// has the value. `from_sp` is the word's offset from sp, if it's read through sp.
 fn Copies.load(edit self, register: Register, accessed: i32?, from_sp: i32?) {
   if accessed is none and from_sp is some(n) and n >= 4 * Int(@pushed) {
     @reloaded |= bit(register)
   }
 
   kept = @kept_at(accessed) else return @put(register, none)
-  is_own = register == kept_registers[kept]
-  is_save = @highest_save(kept) == accessed and (is_own or @trusted(kept) & outlasts_calls == 0)
-  if is_own and is_save { @reloaded |= bit(register) }
-  @put(register, kept, is_doubted: not is_save)
+  is_highest = @highest_save(kept) == accessed
+  is_last_resort = is_highest and @holders[kept] & ~bit(register) == 0
+  is_copy = @doubted & own_bit(kept) == 0 or is_last_resort
+  if is_highest and register == kept_registers[kept] { @reloaded |= bit(register) }
+  @put(register, if is_copy { kept } else { none })
 }
 
 fn Copies.highest_save(self, kept: Kept) -> i32? {
   @saves.first_where(save => save.kept == kept)?.offset
 }
 
-fn Copies.trusted(self, kept: Kept) -> Registers { @holders[kept] & ~@doubted }
-
-fn Copies.put(edit self, register: Register, value: Kept?, is_doubted: Bool = false) {
+fn Copies.put(edit self, register: Register, value: Kept?) {
   claim every kept in 0..kept_count {
     every other: Register {
       @holds(kept, other)
@@ -264,7 +279,6 @@ fn Copies.put(edit self, register: Register, value: Kept?, is_doubted: Bool = fa
 
   for edit holders in @holders { holders &= ~bit(register) }
   if value is some(kept) { @holders[kept] |= bit(register) }
-  if is_doubted { @doubted |= bit(register) } else { @doubted &= ~bit(register) }
 }
 
 fn Copies.store(edit self, accessed: i32?, value: Kept?) {
@@ -274,14 +288,18 @@ fn Copies.store(edit self, accessed: i32?, value: Kept?) {
   }
 
   // By the calling convention, a store through a computed address doesn't land on a saved word.
-  offset = accessed else return
+  offset = accessed else return @doubt_spare_words()
   @saves.retain(save => save.offset != offset)
 
   // Words from the base up belong to the caller.
   kept = value else return
   count = @saves.count(save => save.kept == kept)
   if offset < 0 and count < max_saves_each {
-    if count == 0 { @reloaded &= ~bit(kept_registers[kept]) }
+    if count == 0 {
+      @reloaded &= ~own_bit(kept)
+      @doubted &= ~own_bit(kept)
+    }
+
     @saves.insert(@saves.partition_point(save => save.offset > offset), Save { kept, offset })
   }
 }
@@ -339,12 +357,11 @@ fn Copies.best_place(self, kept: Kept) -> Place {
   claim (result is :lost) == (@holders[kept] == 0 and @saves.all(save => save.kept != kept))
 
   // A word comes before a scratch register, since it outlasts calls and gives the longest rows.
-  trusted = @trusted(kept)
-  if trusted & outlasts_calls == 0 and @highest_save(kept) is some(offset) {
+  if @holders[kept] & outlasts_calls == 0 and @highest_save(kept) is some(offset) {
     return :on_stack(offset)
   }
 
-  best_register(kept, if trusted != 0 { trusted } else { @holders[kept] })
+  best_register(kept, @holders[kept])
 }
 
 spec fn Copies.lists(self, kept: Int, place: Place) -> Bool {

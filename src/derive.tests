@@ -109,7 +109,7 @@ test "a moving sp only frees the word of a register that may have been loaded ba
     "load s0, [sp+4] / add sp, sp, r0",
     "load s0, [fp-4] / add sp, sp, r0 / set s0, 0",
     "beq r0, r1, .a / push r1 / .a: pop s0",
-    "load r1, [fp-4] / store r1, [fp-8] / load r1, [fp-8] / pop s0",
+    "load r1, [fp-4] / store r1, [fp-8] / call g / load r1, [fp-8] / pop s0",
   )
   expect rule_after("{moving} / {freed}") == "base=fp+8 return=[base-4] s0=? fp=[base-8]"
 }

@@ -61,6 +61,8 @@ type World {
   stack: Map<Int, Content>,
   loaded: Set<Register> = Set(),
   maybe_freed: Set<Register> = Set(),  // These were loaded, and then sp moved to an unknown place.
+  is_exposed: Bool = false,  // Words may have been changed, in a way that the code doesn't show.
+  unsure: Set<Register> = Set(),  // The code doesn't show which copy of these is the save.
 }
 
 fn World.get(self, register: Register) -> Content { @registers.get(register) else :junk }
@@ -81,12 +83,21 @@ fn agreed(worlds: [World], register: Register, n: Int) -> Int? {
   if worlds.all(world => world.get(register) == :base_plus(offset)) { offset + n } else { none }
 }
 
-fn World.load(self, at: Int?) -> Content { @stack.get(at else return :junk) else :junk }
+fn World.word(self, at: Int?) -> Content { @stack.get(at else return :junk) else :junk }
+
+fn World.load(edit self, register: Register, at: Int?) {
+  content = @word(at)
+  if content is :on_entry(kept) and @is_exposed { @unsure.add(kept) }
+  @registers[register] = content
+}
 
 // Only values from the entry are followed through memory, and only in the function's own frame.
 fn World.store(edit self, at: Int?, content: Content) {
-  offset = at else return
-  @stack[offset] = if offset < 0 and content is :on_entry(_) { content } else { :junk }
+  if at is some(offset) {
+    @stack[offset] = if offset < 0 and content is :on_entry(_) { content } else { :junk }
+  } else {
+    @is_exposed = true
+  }
 }
 
 fn after(worlds: [World], step: Step) -> List<World> {
@@ -99,12 +110,11 @@ fn after(worlds: [World], step: Step) -> List<World> {
       }
       :pop(a) => {
         world.registers[:sp] = plus(world.get(:sp), 4)
-        world.registers[a.register] = world.load(agreed(worlds, :sp, 0))
+        world.load(a.register, agreed(worlds, :sp, 0))
       }
       :add(a, b, words) => world.registers[a.register] = plus(world.get(b.register), 4 * words)
       :overwrite(a) => world.registers[a.register] = :junk
-      :load(a, b, words) =>
-        world.registers[a.register] = world.load(agreed(worlds, b.register, 4 * words))
+      :load(a, b, words) => world.load(a.register, agreed(worlds, b.register, 4 * words))
       :store(a, b, words) =>
         world.store(agreed(worlds, b.register, 4 * words), world.get(a.register))
       :call => for register in [Register.r0, :lr] { world.registers[register] = :junk }
@@ -133,7 +143,7 @@ fn places_of(worlds: [World], kept: Register) -> List<Place> {
   }
 
   for offset, _ in worlds[0].stack {
-    if worlds.all(world => world.load(offset) == :on_entry(kept)) {
+    if worlds.all(world => world.word(offset) == :on_entry(kept)) {
       places.push(:on_stack(i32(offset)))
     }
   }
@@ -143,6 +153,7 @@ fn places_of(worlds: [World], kept: Register) -> List<Place> {
 
 fn may_be_lost(worlds: [World], kept: Register) -> Bool {
   worlds.any(world => world.maybe_freed.has(kept))
+    or (worlds.any(world => world.is_exposed) and worlds.any(world => world.unsure.has(kept)))
 }
 
 fn check_rule(found: Rule, worlds: [World]) {
@@ -180,6 +191,11 @@ fn check_steps(steps: [Step]) {
   var arriving = List.filled(steps.size + 1, List<World>())
   arriving[0].push(entry)
   for at in 0..=steps.size {
+    // A call's rule is also used while its callee runs.
+    if steps.get(at) is some(:call) {
+      for edit world in arriving[at] { world.is_exposed = true }
+    }
+
     check_rule(derived.rule_at(at + 3), arriving[at])
     step = steps.get(at) else break
     for world in after(arriving[at], step) {
