@@ -837,3 +837,17 @@ test "a changed argument that's popped into a scratch register isn't the save" w
     expect callers_in(trace_under_recursion(function, each("", "--lean"))) == lost_fp
   })
 }
+
+test "a word that's reused after fp was loaded back isn't the save" with scenarios {
+  with_sample(() => {
+    reuse = each(
+      "add sp, sp, r5 / load fp, [sp+0] / load r2, [fp+0] / store r2, [sp+0]",
+      "add r1, sp, r5 / load fp, [r1+0] / addi sp, r1, 4 / load r2, [fp+0] / push r2",
+    )
+    function = """
+      push s1 / move s1, sp / push fp / sub sp, sp, r5 / set fp, 1 / {reuse}
+      div r0, r0, r5 / move sp, s1 / pop s1 / ret
+      """
+    expect callers_in(trace_under_recursion(function, each("", "--lean"))) == lost_fp
+  })
+}
