@@ -22,6 +22,7 @@ type Room {
   may_call: Bool,
   may_move_sp: Bool,  // By an amount that depends on the path.
   writable: List<Text>,
+  restores: Bool = false,  // Every return that it leads to plainly restores the registers.
 }
 
 fn Writer.add(edit self, line: Str) { @lines.push(line) }
@@ -43,7 +44,7 @@ fn Writer.body(edit self, room: Room, depth: Int) {
 fn Writer.statement(edit self, room: Room, depth: Int) {
   callee = "f{@rng.between(room.number + 1, function_count)}"
   (first, second) = (@label(), @label())
-  match @rng.below(if depth == 0 { 4 } else { 16 }) {
+  match @rng.below(if depth == 0 { 4 } else { 18 }) {
     0 | 1 if room.may_call => @add("call {callee}")
     2 if room.may_call => @add("addr r2, {callee} / callr r2")
     4 => {
@@ -87,6 +88,7 @@ fn Writer.statement(edit self, room: Room, depth: Int) {
       "set r0, 0 / beq r6, r0, {first} / addi r6, r6, -1 / call f{@rng.between(0, room.number)} / {first}:"
     )
     14 | 15 => @lend_word(room)
+    16 | 17 if room.restores => @load_item(room)
     else => @add("move {@rng.choice(room.writable) else "r3"}, r7")
   }
 }
@@ -101,6 +103,13 @@ fn Writer.lend_word(edit self, room: Room) {
   @add("pop {@rng.choice(room.writable + ["r2"]) else "r2"}")
 }
 
+// Loads a register that the function has saved, as from an array or through a pointer.
+fn Writer.load_item(edit self, room: Room) {
+  register = @rng.choice(room.writable) else "r3"
+  @add("push r7 / or r1, sp, sp / load {register}, [{if @rng.chance(0.5) { "r1" } else { "sp" }}]")
+  @add("pop r2")
+}
+
 type Style =
   | leaf
   | pushes
@@ -111,7 +120,7 @@ type Style =
   | frame_register
   | aligned  // It has a frame register, and rounds sp down.
 
-fn Writer.function(edit self, number: Int) {
+fn Writer.function(edit self, number: Int, mix: Mix) {
   style = Style.all[@rng.below(Style.all.size)]
   saved = @rng.sample(saved_registers, @rng.between(1, 4)).map(register => Text(register.name))
   special = saved[0]
@@ -144,6 +153,7 @@ fn Writer.function(edit self, number: Int) {
     may_call: style is not :leaf,
     may_move_sp: has_frame_register,
     writable: copy saved[1..],
+    restores: mix is :plain,  // In the others, it may jump to a function that doesn't.
   }
 
   @body(room, 2)
@@ -258,7 +268,7 @@ fn generate(seed: u32, mix: Mix) -> Text {
       0 if has_doubts => writer.doubtful_function(number, :paths_disagree)
       1 if has_doubts => writer.doubtful_function(number, :base_lost)
       0..=2 if mix is :with_reuse => writer.reusing_function(number)
-      else => writer.function(number)
+      else => writer.function(number, mix)
     }
   }
 

@@ -20,11 +20,13 @@ type Action =
   | store(Register, word: Int, Route)
   | load(Register, word: Int, Route)
   | spoil(word: Int, Spoiler)
+  | reuse(word: Int, Route, Spoiler)  // Loads the register back from its save, and spoils that.
 
 type Word =
   | junk
   | copy_of
   | changed  // It had a copy, and the code doesn't show that it was spoiled.
+  | reused
 
 // Where the value really is.
 type World {
@@ -62,6 +64,11 @@ fn World.run(edit self, action: Action) {
       @spoil(word, false)
       for register in volatile_registers { @put(register, false) }
     }
+    :reuse(word, route, spoiler) => {
+      @run(:load(@own, word, route))
+      @words[word] = :reused
+      @run(:spoil(word, spoiler))
+    }
   }
 }
 
@@ -72,6 +79,11 @@ fn World.may(self, action: Action) -> Bool {
   match action {
     // A save is made in plain sight, from a register that plainly has the value.
     :store(register, _, route) if @holders.has(register) => @keepers.has(register) and @shows(route)
+
+    // If the code shows the load, the word is a copy like any other, and a callee that changes it
+    // comes under the second limit.
+    :reuse(word, route, spoiler) =>
+      @highest() == word and @words[word] is :copy_of and not (@shows(route) and spoiler is :callee)
     else => true
   }
 }
@@ -100,7 +112,7 @@ fn access(mnemonic: Str, register: Register, word: Int, route: Route) -> Text {
   }
 }
 
-fn code_of(action: Action) -> Text {
+fn code_of(action: Action, own: Register) -> Text {
   match action {
     :move(to, from) => "move {to.name}, {from.name}"
     :overwrite(register) => "set {register.name}, 1"
@@ -110,6 +122,8 @@ fn code_of(action: Action) -> Text {
     :spoil(word, :callee) => "call spoil{word}"
     :spoil(word, :pushes) =>
       "addi sp, sp, {4 * (word_count - word)}" + " / push r7".repeat(word_count - word)
+    :reuse(word, route, spoiler) =>
+      "{access("load", own, word, route)} / {code_of(:spoil(word, spoiler), own)}"
   }
 }
 
@@ -121,11 +135,12 @@ fn draw_action(edit rng: Rng, own: Register, words: [Int]) -> Action {
   word = pick(edit rng, words)
   route = pick(edit rng, Route.all)
   spoiler = pick(edit rng, [Spoiler.store(pick(edit rng, Route.all)), :callee, :pushes])
-  match rng.below(11) {
+  match rng.below(12) {
     0 | 1 => :move(register, pick(edit rng, registers))
     2 | 3 => :overwrite(register)
     4..=6 => :store(register, word, route)
     7 | 8 => :load(register, word, route)
+    9 => :reuse(word, route, spoiler)
     else => :spoil(word, spoiler)
   }
 }
@@ -141,11 +156,11 @@ fn shuffle(edit rng: Rng, own: Register, is_sized: Bool) -> Text {
     next.run(action)
     if world.may(action) and next.is_within_limits() {
       world = next
-      lines.push(code_of(action))
+      lines.push(code_of(action, own))
     }
   }
 
-  lines.push(code_of(world.restore(pick(edit rng, Route.all))))
+  lines.push(code_of(world.restore(pick(edit rng, Route.all)), own))
   lines.join(" / ")
 }
 
