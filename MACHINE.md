@@ -40,4 +40,4 @@ The tables take these for granted, and work out all the rest from the code.
 - A function is entered by `call`, by `callr` with an address that came from `addr`, or by a jump.
 - `ret` goes back to the caller, with `sp` and the saved registers as they were on entry.
 - A function saves registers in its own frame, at or above `sp`. Whatever is below `sp` may be overwritten.
-- A saved word isn't overwritten by a callee, or through an address that isn't at a fixed distance from the frame, such as an array's item, or `sp` after it has moved by a varying amount.
+- A saved word isn't overwritten by a callee, or through an address that isn't at a fixed distance from the frame, such as an array's item, or `sp` after it has moved by a varying amount. A word is saved until its register is loaded from it for the last time.

@@ -19,6 +19,7 @@ None.
 13. A lean table is never taken for a full one, and a register that it leaves out is never taken to be still in place.
 14. A full table has the format that it had before there were lean tables, and every table in that format still reads as it did.
 15. Names that say they're for one program never label another.
+16. An ordinary function gives its return address and saved registers, also if it aligns `sp` or sizes its frame by a register. README.md says which code gets `?`.
 
 ## Other rules
 - The code that's studied is what can be reached from the entry, by calls, jumps and `addr`. The rest is unknown, as is whatever follows a `call` that can never return.
@@ -26,7 +27,8 @@ None.
 - A value from the function's entry is looked for in a saved register if one still has it, then in the highest word that has it, and then in a scratch register. So a register that's been pushed but not yet changed is `?` if a callee overwrites it without saving it.
 - A call, or a store that can't be placed in the frame, may change any word that isn't the only place that has its value, not counting scratch registers. Loading such a word only gives the value back if it's the highest copy and no other register has it.
 - An instruction is also unknown if no register is at a fixed distance from the base, or if no one place has the return address on every path. A saved register with no such place is only marked `?`. But code that only runs in the program's first frame is outermost in both cases, and is only unknown where its paths disagree.
-- While `sp` is at no fixed distance from the frame, a register's saved word is forgotten once the register may have been loaded from it and `sp` may then have risen. Any `pop` or load through that `sp` may be such a load, unless it's of one of the last eight words that were pushed through it.
+- While `sp` is at no fixed distance from the frame, a register's saved word is forgotten once the register may have been loaded from it and `sp` may then have risen. Any `pop` or load through that `sp` may be such a load, unless it's of one of the last eight words that were pushed through it. A store that can't be placed does the same, if a register is known to have the value by then.
+- A register is *restored* at an instruction that can lead to a `ret`, if it's known to be in place at every `ret` of that body. Unless it's restored, its words are forgotten once they may have been changed or freed, if it may have been loaded back through an address that can't be placed. A call's own rule counts them as changed already. In code that can't return, a pointer that was worked out from just arguments and constants is taken to lead outside the frame.
 - After a call to a function that's seen to return with `sp` at the wrong offset, `sp` isn't trusted. Any other function is taken to keep the convention, even one with an unknown range.
 - At most four saved copies of one register are remembered at a time.
 - A table's file in which neighboring rows have the same rule is refused as damaged. So is a lean table's that gives a place for one of `s0` to `s4`.
@@ -44,7 +46,7 @@ None.
 
 ### Accepted limits
 - The machine is the one in MACHINE.md. No study of code alone can tell where a computed pointer leads, so the tables take it that code keeps the calling convention there.
-- Once `sp` has moved by a varying amount, the code doesn't show which word a `pop` frees. So a word counts as saved until its own register may have been loaded from it. A function that frees and reuses it sooner gets a false value for that register, as in `push s0 / sub sp, sp, r0 / add sp, sp, r0 / pop r2 / push r1 / move s0, r2`.
+- Once `sp` has moved by a varying amount, the code doesn't show which word a `pop` frees. So a word counts as saved until its own register may have been loaded from it for the last time. A function that frees and reuses it sooner gets a false value for that register, as in `push s0 / sub sp, sp, r0 / add sp, sp, r0 / pop r2 / push r1 / move s0, r2`.
 - The highest copy in a frame is taken to be the save, once no saved register has the value. If that word is really an argument or a local, and a callee changes it, the value is false, as in `push s0 / call changes_it / push s0 / set s0, 1`.
 - A function that only might return with `sp` at the wrong offset is trusted, though it breaks the convention. So after a call to `beq r0, r1, .a / push lr / .a: ret`, a backtrace can show a false frame and count as whole, if the call that it finds happens to fit.
 - A backtrace stops, truthfully, in these cases, though the stack is intact:

@@ -10,7 +10,13 @@ import ./semantics { State, Step }
 type Kept = u8 where it < kept_count
 
 // A set of registers, with a bit for each.
-type Registers = u16
+pub type Registers = u16
+
+pub const all_registers: Registers = 0xffff
+
+// What lies ahead of an instruction. A register is *restored* if the instruction can lead to a
+// `ret`, and the register is known to be in place at every `ret` of its body.
+pub data Outlook { can_return: Bool, restored: Registers }
 
 type Save { kept: Kept, offset: i32 }
 
@@ -25,14 +31,20 @@ const max_pushed = 8
 // pointer is free to change. So a register that outlasts calls is trusted before any word, and the
 // highest word before the others.
 //
+// That only finds the save if it's listed here, and if the function hasn't finished with it. So
+// once a value may be kept somewhere *unlisted*, its words are forgotten as soon as they may have
+// been changed, unless the function is seen to go on and restore the register.
+//
 // While sp is *moving*, or at no fixed distance from the frame, the code doesn't show which words
-// are freed. But a function needs a saved word until it has loaded the register back.
+// are freed.
 pub type Copies {
   holders: [Registers; kept_count],
   saves: List<Save>,  // From the highest offset down.
   doubted: Registers,  // The kept registers whose words may have been changed, as spare copies.
+  pub readonly unlisted: Registers,  // Those whose values may be kept somewhere unlisted.
   reloaded: Registers,  // The kept registers that may have been loaded back since they were saved.
   pushed: u8,  // So many words from a moving sp up were pushed through it, and aren't saves.
+  given: Registers,  // The registers that were worked out from just arguments and constants.
   is_outermost: Bool,
 }
 
@@ -72,7 +84,16 @@ pub fn Copies.on_entry(is_outermost: Bool) -> Copies {
 
   var holders = [Registers(0); kept_count]
   for kept, register in kept_registers { holders[kept] = bit(register) }
-  Copies { holders, saves: [], doubted: 0, reloaded: 0, pushed: 0, is_outermost }
+  Copies {
+    holders,
+    saves: [],
+    doubted: 0,
+    unlisted: 0,
+    reloaded: 0,
+    pushed: 0,
+    given: ~outlasts_calls,
+    is_outermost,
+  }
 }
 
 fn bit(register: Register) -> Registers { u16(1) << Int(register) }
@@ -85,13 +106,22 @@ pub Copies is Facts {
     (every kept in 0..kept_count { other.holders[kept] & @holders[kept] == other.holders[kept] })
       and other.doubted | @doubted == other.doubted
       and (every save in other.saves { @saves.has(save) })
+      and other.unlisted | @unlisted == other.unlisted
       and other.reloaded | @reloaded == other.reloaded
       and other.pushed <= @pushed
+      and other.given & @given == other.given
       and (@is_outermost or not other.is_outermost)
   }
 
   spec fn strength(self) -> Int {
-    @holders.sum() + ~@doubted + @saves.size + ~@reloaded + @pushed + Int(@is_outermost)
+    @holders.sum()
+      + @saves.size
+      + ~@doubted
+      + ~@unlisted
+      + ~@reloaded
+      + @pushed
+      + @given
+      + Int(@is_outermost)
   }
 
   fn merge(edit self, other: Copies) -> Bool {
@@ -111,22 +141,29 @@ pub Copies is Facts {
     claim result == (self != old self)
     claim if (old self).is_in_order() { @is_in_order() }
 
-    before = (@holders, @doubted, @saves.size, @reloaded, @pushed, @is_outermost)
+    before = @summary()
+    @unlisted |= other.unlisted
     for kept in 0..kept_count { @holders[kept] &= other.holders[kept] }
     @doubted |= other.doubted
     @saves.retain(save => other.saves.has(save))
     @reloaded |= other.reloaded
     @pushed = min(@pushed, other.pushed)
+    @given &= other.given
     @is_outermost = @is_outermost and other.is_outermost
-    (@holders, @doubted, @saves.size, @reloaded, @pushed, @is_outermost) != before
+    @summary() != before
   }
+}
+
+// Enough to tell whether a merge changed anything, since it never adds a save.
+fn Copies.summary(self) -> ([Registers; kept_count], [Int; 7]) {
+  (@holders, [@saves.size, @doubted, @unlisted, @reloaded, @pushed, @given, Int(@is_outermost)])
 }
 
 spec fn Copies.holds(self, kept: Int, register: Register) -> Bool {
   0 <= kept < kept_count and (@holders[kept] >> Int(register)) & 1 == 1
 }
 
-pub fn Copies.step(edit self, instruction: Instruction, layout: Layout) {
+pub fn Copies.step(edit self, instruction: Instruction, layout: Layout, ahead: Outlook) {
   // If they were true before the instruction, they're true after it.
   claim every run: Step {
     if (old self).describes(run.before, run.entry)
@@ -144,11 +181,15 @@ pub fn Copies.step(edit self, instruction: Instruction, layout: Layout) {
     }
   }
 
+  @settle_unlisted(ahead.restored)
   match instruction {
     :add_immediate(a, b, 0) => @put(a, @kept_in(b))
     :set(a, _) | :add_immediate(a, _, _) | :compute(_, a, _, _) | :function_address(a, _) =>
       @put(a, none)
-    :load(a, b, n) => @load(a, layout.accessed, if b is :sp { n } else { none })
+    :load(a, b, n) => {
+      if layout.accessed is none { @load_unplaced(a, b, n, ahead.can_return) }
+      @load(a, layout.accessed)
+    }
     :store(a, _, _) => @store(layout.accessed, @kept_in(a))
     :push(a) => {
       @store(layout.accessed, @kept_in(a))
@@ -156,7 +197,8 @@ pub fn Copies.step(edit self, instruction: Instruction, layout: Layout) {
     }
     :pop(a) => {
       @put(:sp, none)
-      @load(a, layout.accessed, 0)
+      if layout.accessed is none { @load_unplaced(a, :sp, 0, ahead.can_return) }
+      @load(a, layout.accessed)
     }
     :call(_) | :call_register(_) => {
       @forget_scratch()
@@ -165,25 +207,60 @@ pub fn Copies.step(edit self, instruction: Instruction, layout: Layout) {
     :jump(_) | :switch(_, _) | :branch(_, _, _, _) | :ret | :halt | :trap | :illegal(_) => {}
   }
 
+  @given = given_after(instruction, @given)
+
   // Whatever is below sp may be overwritten.
   if layout.sp_after is some(sp) {
     while @saves.last() is some(lowest) and lowest.offset < sp { @saves.pop() }
     @pushed = 0
+
+    // Once the whole frame is freed, nothing is left in it for a tail jump's target to miss.
+    if sp >= 0 and words_freed(instruction) != 0 { @unlisted = 0 }
   } else {
     @follow_moving_sp(instruction)
   }
 }
 
-fn Copies.follow_moving_sp(edit self, instruction: Instruction) {
-  // It only forgets.
-  claim every save in @saves { (old @saves).has(save) }
-  claim every kept in 0..kept_count {
-    every register: Register {
-      if @holds(kept, register) { (old self).holds(kept, register) }
+spec fn Copies.lists_no_more_than(self, earlier: Copies) -> Bool {
+  @holders == earlier.holders
+    and (every save in @saves { earlier.saves.has(save) })
+    and if earlier.is_in_order() { @is_in_order() }
+}
+
+fn Copies.settle_unlisted(edit self, restored: Registers) {
+  claim @lists_no_more_than(old self)
+
+  if @unlisted == 0 { return }
+  @forget_words(@unlisted & @doubted & ~restored)
+
+  // With just its highest word left, a value that's in no register can only be restored from there.
+  for kept, register in kept_registers {
+    invariant @lists_no_more_than(old self)
+
+    if @unlisted & restored & bit(register) != 0 and @highest_save(u8(kept)) is some(highest) {
+      @saves.retain(save => save.kept != kept or save.offset == highest)
     }
   }
 
-  claim if (old self).is_in_order() { @is_in_order() }
+  @unlisted &= ~restored | @in_registers()
+}
+
+fn given_after(instruction: Instruction, given: Registers) -> Registers {
+  (written, sources) = match instruction {
+    :set(a, _) | :function_address(a, _) => (a, Registers(0))
+    :add_immediate(a, b, _) | :load(a, b, _) => (a, bit(b))
+    :compute(_, a, b, c) => (a, bit(b) | bit(c))
+    :pop(a) => (a, bit(:sp))
+    :call(_) | :call_register(_) => return given & outlasts_calls
+    else => return given
+  }
+
+  is_given = sources & ~given == 0 and written is not :sp
+  if is_given { given | bit(written) } else { given & ~bit(written) }
+}
+
+fn Copies.follow_moving_sp(edit self, instruction: Instruction) {
+  claim @lists_no_more_than(old self)
   claim never panics
 
   if words_freed(instruction) is some(count) and count <= @pushed {
@@ -192,16 +269,24 @@ fn Copies.follow_moving_sp(edit self, instruction: Instruction) {
   }
 
   // Any word that's no longer needed may have been freed.
-  reloaded = @reloaded
-  @saves.retain(save => reloaded & bit(kept_registers[save.kept]) == 0)
+  @forget_words(@reloaded)
+  @doubted |= @unlisted
   @pushed = 0
+}
+
+// One of those words may still be the save, so no later copy can be taken for it.
+fn Copies.forget_words(edit self, registers: Registers) {
+  claim @lists_no_more_than(old self)
+
+  @unlisted |= registers & @in_words()
+  @saves.retain(save => registers & own_bit(save.kept) == 0)
 }
 
 // A callee or a store that can't be placed may change any word, unless nothing else has its value.
 fn Copies.doubt_spare_words(edit self) {
   claim identical(self, Copies { ..old self, doubted: @doubted })
 
-  var seen = Registers(0)
+  var seen = @unlisted
   for kept, register in kept_registers {
     if @holders[kept] & outlasts_calls != 0 { seen |= bit(register) }
   }
@@ -210,6 +295,30 @@ fn Copies.doubt_spare_words(edit self) {
     @doubted |= seen & own_bit(save.kept)
     seen |= own_bit(save.kept)
   }
+}
+
+// The kept registers whose values are in some register.
+fn Copies.in_registers(self) -> Registers {
+  var found = Registers(0)
+  for kept, register in kept_registers {
+    if @holders[kept] != 0 { found |= bit(register) }
+  }
+
+  found
+}
+
+// The kept registers whose values are in some word.
+fn Copies.in_words(self) -> Registers {
+  var found = Registers(0)
+  for save in @saves { found |= own_bit(save.kept) }
+  found
+}
+
+// The kept registers that aren't known to have their own values.
+pub fn Copies.out_of_place(self) -> Registers {
+  var found = Registers(0)
+  for kept, register in kept_registers { found |= ~@holders[kept] & bit(register) }
+  found
 }
 
 // It's negative if the instruction lowers sp, and none if it may move sp by any amount.
@@ -250,18 +359,50 @@ fn Copies.kept_at(self, accessed: i32?) -> Kept? {
   @saves.first_where(save => save.offset == offset)?.kept
 }
 
-// A word that may have been changed only gives a copy if it's taken for the save, and nothing else
-// has the value. `from_sp` is the word's offset from sp, if it's read through sp.
-fn Copies.load(edit self, register: Register, accessed: i32?, from_sp: i32?) {
-  if accessed is none and from_sp is some(n) and n >= 4 * Int(@pushed) {
+// Any load that can't be placed may put a register back. But code that never returns has no need
+// to, so there it's only suspected if the pointer may have come from sp.
+fn Copies.load_unplaced(
+  edit self,
+  register: Register,
+  pointer: Register,
+  n: i32,
+  can_return: Bool,
+) {
+  claim identical(self, Copies { ..old self, reloaded: @reloaded, unlisted: @unlisted })
+
+  if pointer is :sp {
+    if n < 4 * Int(@pushed) { return }
     @reloaded |= bit(register)
+  }
+
+  if can_return or @given & bit(pointer) == 0 { @unlisted |= bit(register) & @in_words() }
+}
+
+// A word that may have been changed only gives a copy if it's taken for the save, and nothing else
+// has the value.
+fn Copies.load(edit self, register: Register, accessed: i32?) {
+  claim identical(@saves, old @saves)
+  claim every kept in 0..kept_count {
+    every other: Register {
+      if @holds(kept, other) {
+        if other == register {
+          (old self).kept_at(accessed) == kept
+        } else {
+          (old self).holds(kept, other)
+        }
+      }
+    }
   }
 
   kept = @kept_at(accessed) else return @put(register, none)
   is_highest = @highest_save(kept) == accessed
   is_last_resort = is_highest and @holders[kept] & ~bit(register) == 0
   is_copy = @doubted & own_bit(kept) == 0 or is_last_resort
-  if is_highest and register == kept_registers[kept] { @reloaded |= bit(register) }
+  if is_highest and register == kept_registers[kept] {
+    @reloaded |= bit(register)
+    if not is_copy { @unlisted |= bit(register) }
+  }
+
   @put(register, if is_copy { kept } else { none })
 }
 
@@ -282,29 +423,50 @@ fn Copies.put(edit self, register: Register, value: Kept?) {
 }
 
 fn Copies.store(edit self, accessed: i32?, value: Kept?) {
+  claim @holders == old @holders
   claim if (old self).is_in_order() { @is_in_order() }
   claim every save in @saves {
     if accessed == save.offset { value == save.kept } else { (old @saves).has(save) }
   }
 
-  // By the calling convention, a store through a computed address doesn't land on a saved word.
-  offset = accessed else return @doubt_spare_words()
+  offset = accessed else return @store_unplaced()
   @saves.retain(save => save.offset != offset)
 
   // Words from the base up belong to the caller.
   kept = value else return
-  count = @saves.count(save => save.kept == kept)
-  if offset < 0 and count < max_saves_each {
-    if count == 0 {
-      @reloaded &= ~own_bit(kept)
-      @doubted &= ~own_bit(kept)
-    }
+  if offset >= 0 { return }
 
+  @pushed = 0  // For all that the code shows, this is one of those words.
+  count = @saves.count(save => save.kept == kept)
+  if count == 0 {
+    @reloaded &= ~own_bit(kept)
+    @doubted &= ~own_bit(kept)
+  }
+
+  if count < max_saves_each {
     @saves.insert(@saves.partition_point(save => save.offset > offset), Save { kept, offset })
   }
 }
 
-pub fn Copies.rule(self, layout: Layout) -> Rule {
+// By the calling convention, such a store doesn't land on a word that's still needed.
+fn Copies.store_unplaced(edit self) {
+  claim @lists_no_more_than(old self)
+
+  @forget_words(@reloaded & @in_registers())
+  @doubt_spare_words()
+}
+
+// The kept registers whose words this instruction's rule can't rely on. A call's rule is also used
+// while its callee runs. Anywhere else, a register is safer than such a word even if it's restored.
+fn Copies.unreliable(self, instruction: Instruction, restored: Registers) -> Registers {
+  claim result & @unlisted == result
+
+  if @unlisted == 0 { return 0 }
+  if instruction.is_call() { return @unlisted & ~restored }
+  @unlisted & @doubted & (~restored | @in_registers())
+}
+
+pub fn Copies.rule(self, instruction: Instruction, layout: Layout, ahead: Outlook) -> Rule {
   // An instruction with no base is unknown, unless it's outermost and its paths don't disagree.
   claim if layout.anchor is :missing(reason) {
     result
@@ -331,7 +493,7 @@ pub fn Copies.rule(self, layout: Layout) -> Rule {
   claim if layout.anchor is :found(base) {
     if @is_outermost {
       result == :outermost(base)
-    } else if @holders[return_address] == 0 and @saves.all(save => save.kept != return_address) {
+    } else if @has_no_place(return_address, @unreliable(instruction, ahead.restored)) {
       result == :unknown(:return_lost)
     } else {
       result is :known(_)
@@ -347,19 +509,23 @@ pub fn Copies.rule(self, layout: Layout) -> Rule {
   if @is_outermost { return :outermost(base) }
 
   var places = [Place.lost; kept_count]
-  for kept in 0..kept_count { places[kept] = @best_place(u8(kept)) }
+  unreliable = @unreliable(instruction, ahead.restored)
+  for kept in 0..kept_count { places[kept] = @best_place(u8(kept), unreliable) }
   if places[return_address] is :lost { return :unknown(:return_lost) }
   :known(Frame { base, places })
 }
 
-fn Copies.best_place(self, kept: Kept) -> Place {
+spec fn Copies.has_no_place(self, kept: Kept, unreliable: Registers) -> Bool {
+  @holders[kept] == 0 and (unreliable & own_bit(kept) != 0 or @saves.all(save => save.kept != kept))
+}
+
+fn Copies.best_place(self, kept: Kept, unreliable: Registers) -> Place {
   claim @lists(kept, result)
-  claim (result is :lost) == (@holders[kept] == 0 and @saves.all(save => save.kept != kept))
+  claim (result is :lost) == @has_no_place(kept, unreliable)
 
   // A word comes before a scratch register, since it outlasts calls and gives the longest rows.
-  if @holders[kept] & outlasts_calls == 0 and @highest_save(kept) is some(offset) {
-    return :on_stack(offset)
-  }
+  wants_word = @holders[kept] & outlasts_calls == 0 and unreliable & own_bit(kept) == 0
+  if wants_word and @highest_save(kept) is some(offset) { return :on_stack(offset) }
 
   best_register(kept, @holders[kept])
 }

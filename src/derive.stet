@@ -1,8 +1,8 @@
 // Works out the rule at every instruction of a program, from its code alone.
 import ./bodies { Bodies }
-import ./copies { Copies }
+import ./copies { Copies, Outlook, Registers }
 import ./flow { Flow }
-import ./layout
+import ./layout { Layout }
 import ./machine { Position }
 import ./program { Program, ProgramId }
 import ./rule { Detail, Rule }
@@ -74,22 +74,62 @@ pub fn derive(program: Program) -> Derived {
   paths = Flow(program)
   layouts = layout.find(program, paths)
 
+  // First suppose that every register is restored. The code is only studied again if that mattered
+  // somewhere that the returns don't bear it out.
+  hope = Outlook { can_return: true, restored: copies.all_registers }
+  var outlooks = List.filled(program.size(), hope)
+  (hopeful, doubts) = study(program, paths, layouts, outlooks)
+  if doubts.is_empty() { return hopeful }
+
+  correct_outlooks(edit outlooks, paths, hopeful.bodies, doubts)
+  if doubts.all(doubt => doubt.unlisted & ~outlooks[doubt.at].restored == 0) { return hopeful }
+  study(program, paths, layouts, outlooks).0
+}
+
+// An instruction where some values may be unlisted, or a `ret` where some aren't seen in place.
+type Doubt { at: Position, unlisted: Registers, unrestored: Registers }
+
+inline fn correct_outlooks(edit outlooks: [Outlook], paths: Flow, found: Bodies, doubts: [Doubt]) {
+  var unrestored = List.filled(outlooks.size, Registers(0))
+  for doubt in doubts { unrestored[found.numbers[doubt.at]] |= doubt.unrestored }
+  for at, edit outlook in outlooks {
+    outlook.can_return = paths.can_return(u32(at))
+    outlook.restored = if outlook.can_return { ~unrestored[found.numbers[at]] } else { 0 }
+  }
+}
+
+fn study(
+  program: Program,
+  paths: Flow,
+  layouts: [Layout],
+  outlooks: [Outlook],
+) -> (Derived, List<Doubt>) {
+  proved require paths.is_for(program)
+  proved require layouts.size == program.code.size and outlooks.size == program.code.size
+  claim result.0.program == program.id and result.0.rule_numbers.size == program.code.size
+  claim result.0.is_tidy() and result.0.detail is :full
+  claim every call in result.0.calls { is_call_in(program, call) }
+  claim every doubt in result.1 { doubt.at < program.code.size }
+  claim never panics
+  claim terminates
+
   var numbers = Map<Rule, u32>.of_pairs([(:unknown(:unreached), 0)])
   var rule_numbers = List.filled(program.size(), u32(0)), calls = List<Call>()
-  var is_studied = List.filled(program.size(), false)
+  var is_studied = List.filled(program.size(), false), doubts = List<Doubt>()
   var previous = Rule.unknown(:unreached), number = u32(0)
   _ = paths.solve(
     Copies.on_entry(is_outermost: true),
     Copies.on_entry(is_outermost: false),
-    (at, edit facts) => facts.step(program.code[at], layouts[at]),
+    (at, edit facts) => facts.step(program.code[at], layouts[at], outlooks[at]),
     (at, facts) => {
       invariant are_in_order(calls),
         every call in calls { call.at < at and is_call_in(program, call) }
       invariant number < numbers.size <= at + 1, every _, known in numbers { known < numbers.size }
       invariant rule_numbers.size == program.code.size,
         every known in rule_numbers { known < numbers.size }
+      invariant doubts.size <= at, every doubt in doubts { doubt.at < at }
 
-      found = facts.rule(layouts[at])
+      found = facts.rule(program.code[at], layouts[at], outlooks[at])
       if found != previous {
         number = numbers.get_or_insert(found, u32(numbers.size))
         previous = found
@@ -100,16 +140,23 @@ pub fn derive(program: Program) -> Derived {
       if program.code[at].is_call() {
         calls.push(Call { at: u32(at), target: program.code[at].target() })
       }
+
+      unrestored = if program.code[at] is :ret { facts.out_of_place() } else { 0 }
+      if facts.unlisted | unrestored != 0 {
+        doubts.push(Doubt { at: u32(at), unlisted: facts.unlisted, unrestored })
+      }
     },
   )
 
-  Derived {
+  derived = Derived {
     program: program.id,
     rules: numbers.keys(),
     rule_numbers,
     calls,
     bodies: bodies.find(program, paths, is_studied),
   }
+
+  (derived, doubts)
 }
 
 // Leaves s0 to s4 out of every rule. Rules that are then the same get one number.

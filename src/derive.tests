@@ -97,7 +97,7 @@ test "a moving sp only frees the word of a register that may have been loaded ba
   moving = "push lr / push fp / move fp, sp / push s0 / set s0, 0 / sub sp, sp, r0"
   kept = each(
     "add sp, sp, r0 / push r1",
-    "load s0, [sp+4] / push r1 / call g / pop r1",
+    "load s0, [sp+4]",
     "load s0, [r1] / add sp, sp, r0",
     "push lr / push r1 / call g / pop s0 / pop lr / add sp, sp, r0",
     "addi sp, sp, -8 / load s0, [sp+4] / addi sp, sp, 8 / add sp, sp, r0",
@@ -112,6 +112,35 @@ test "a moving sp only frees the word of a register that may have been loaded ba
     "load r1, [fp-4] / store r1, [fp-8] / call g / load r1, [fp-8] / pop s0",
   )
   expect rule_after("{moving} / {freed}") == "base=fp+8 return=[base-4] s0=? fp=[base-8]"
+}
+
+// The rule at the function's last `call g`.
+fn rule_at_call(function: Str) -> Text {
+  code = build("start: call f / halt / g: ret / f: {function}").code
+  rules_of(function)[(code.find_last_where(it => it == :call(2)) else panic("no call")) - 3]
+}
+
+test "a load through a pointer costs a register, unless the code shows that it's still saved" {
+  setup = "push lr / push fp / move fp, sp / push s0 / sub sp, sp, r0"
+  teardown = "move sp, fp / pop fp / pop lr / ret"
+  saved = "base=fp+8 return=[base-4] s0=[base-12] fp=[base-8]"
+  lost = "base=fp+8 return=[base-4] s0=? fp=[base-8]"
+
+  load = each("load s0, [sp+4] / push r1", "add r1, sp, r2 / load s0, [r1]", "load s0, [r1]")
+  expect rule_at_call("{setup} / {load} / call g / load s0, [fp-4] / {teardown}") == saved
+  expect rule_at_call("{setup} / {load} / call g / add sp, sp, r3 / pop s0 / {teardown}") == lost
+
+  // Code that can't return keeps what was shown before it, and can load through an argument.
+  returns = "beq r0, r1, .bad / load s0, [fp-4] / {teardown}"
+  expect rule_at_call("{setup} / {load} / {returns} / .bad: call g / trap") == saved
+  expect rule_at_call("{setup} / {load} / call g / trap")
+    == if load == "load s0, [r1]" { saved } else { lost }
+}
+
+test "a function that reads its own return address keeps it" {
+  ending = each("pop lr / ret", "trap")
+  expect rule_at_call("push lr / load lr, [sp] / call g / store r0, [r1] / call g / {ending}")
+    == "base=sp+4 return=[base-4]"
 }
 
 test "the function after a call that never returns keeps its own rule" {

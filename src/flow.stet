@@ -218,6 +218,9 @@ inline fn visit_and_note<F: Copy + Owned>(
   visited = proof_only(visited.with_item_at(at, facts))
 }
 
+// Whether some path from the instruction returns from its function.
+pub fn Flow.can_return(self, at: Position) -> Bool { @reaches_return[at] }
+
 // Calls `visit` with each instruction that can be the next to run in the same function.
 pub inline fn Flow.for_each_next(self, at: Position, visit: fn(Position)) {
   for_each_jump(@program, at, visit)

@@ -88,6 +88,7 @@ fn World.word(self, at: Int?) -> Content { @stack.get(at else return :junk) else
 fn World.load(edit self, register: Register, at: Int?) {
   content = @word(at)
   if content is :on_entry(kept) and @is_exposed { @unsure.add(kept) }
+  if at is none or content == :on_entry(register) { @unsure.add(register) }
   @registers[register] = content
 }
 
@@ -127,7 +128,10 @@ fn after(worlds: [World], step: Step) -> List<World> {
   if agreed(next, :sp, 0) is some(sp) {
     for edit world in next { world.stack.retain((offset, _) => offset >= sp) }
   } else if step is :pop(_) | :add(:sp, _, _) | :overwrite(:sp) | :load(:sp, _, _) {
-    for edit world in next { world.maybe_freed.add_all(world.loaded) }
+    for edit world in next {
+      world.maybe_freed.add_all(world.loaded)
+      world.is_exposed = true
+    }
   }
 
   next
