@@ -205,3 +205,39 @@ test "with a lean table, a start whose base is in s0 ends the chain, whatever s0
   start = "start: move s0, sp / set r0, -16 / and sp, sp, r0 / call f"
   expect lean_chain("{start} / f: push s0 / set s0, 1 / trap") == ([6, 3], none)
 }
+
+// What the start's s0, which is 7, is said to be. `bump` changes the word at r1.
+fn start_s0(f: Str) -> u32? {
+  bump = "bump: load r0, [r1] / addi r0, r0, 1 / store r0, [r1] / ret"
+  backtrace_of("start: set s0, 7 / call f / halt / {bump} / f: {f}").calls[1].get(:s0)
+}
+
+test "a changed argument isn't taken for a save that's the fifth copy" {
+  expect start_s0("""
+    push lr / addi sp, sp, -20
+    store s0, [sp+0] / store s0, [sp+4] / store s0, [sp+8] / store s0, [sp+12]
+    store s0, [sp+16] / set s0, 1 / addi r1, sp, 12 / call bump / div r0, r0, r5
+    load s0, [sp+16] / addi sp, sp, 20 / pop lr / ret
+    """)
+    == 7
+}
+
+test "a changed argument isn't taken for a save whose word depends on the path" {
+  expect start_s0("""
+    push lr / addi sp, sp, -12 / beq r6, r5, .a / store s0, [sp+8] / jump .b
+    .a: store s0, [sp+4]
+    .b: store s0, [sp+0] / set s0, 1 / move r1, sp / call bump / div r0, r0, r5
+    load s0, [sp+4] / beq r6, r5, .c / load s0, [sp+8]
+    .c: addi sp, sp, 12 / pop lr / ret
+    """)
+    is none
+}
+
+test "a changed argument isn't taken for a save that was made through a pointer" {
+  expect start_s0("""
+    push lr / addi sp, sp, -8 / add r2, sp, r5 / store s0, [r2+4]
+    store s0, [sp+0] / set s0, 1 / move r1, sp / call bump / div r0, r0, r5
+    load s0, [sp+4] / addi sp, sp, 8 / pop lr / ret
+    """)
+    is none
+}
