@@ -28,12 +28,13 @@ type Word =
   | changed  // It had a copy, and the code doesn't show that it was spoiled.
   | reused
 
-// Where the value really is.
+// Where the value really is, on one path.
 type World {
   own: Register,
   is_sized: Bool,  // By a register, so that sp is at no fixed distance from the frame.
   holders: Set<Register>,
   keepers: Set<Register>,  // The holders that got the value by moves alone.
+  traced: Set<Register>,   // The keepers that didn't need a branch to go one way.
   words: [Word; word_count] = [Word.junk; word_count],
 }
 
@@ -45,6 +46,7 @@ fn World.shows(self, route: Route) -> Bool {
 fn World.put(edit self, register: Register, has_value: Bool, is_keeper: Bool = false) {
   if has_value { @holders.add(register) } else { @holders.swap_remove(register) }
   if is_keeper { @keepers.add(register) } else { @keepers.swap_remove(register) }
+  if is_keeper { @traced.add(register) } else { @traced.swap_remove(register) }
 }
 
 fn World.spoil(edit self, word: Int, is_shown: Bool) {
@@ -54,7 +56,7 @@ fn World.spoil(edit self, word: Int, is_shown: Bool) {
 
 fn World.run(edit self, action: Action) {
   match action {
-    :move(to, from) => @put(to, @holders.has(from), @keepers.has(from))
+    :move(to, from) => @put(to, @holders.has(from), @traced.has(from))
     :overwrite(register) => @put(register, false)
     :store(register, word, _) if @holders.has(register) => @words[word] = :copy_of
     :store(_, word, route) | :spoil(word, :store(route)) => @spoil(word, @shows(route))
@@ -74,11 +76,13 @@ fn World.run(edit self, action: Action) {
 
 fn World.highest(self) -> Int? { @words.find_where(word => word is :copy_of | :changed) }
 
-// Whether the function may take the action, whatever it leads to.
+// Whether this path may take the action, whatever it leads to.
 fn World.may(self, action: Action) -> Bool {
   match action {
-    // A save is made in plain sight, from a register that plainly has the value.
-    :store(register, _, route) if @holders.has(register) => @keepers.has(register) and @shows(route)
+    // A save is made from a register that plainly has the value. Putting one back in a reused word
+    // by an address that the code doesn't show would break the convention.
+    :store(register, word, route) if @holders.has(register) =>
+      @traced.has(register) and (@shows(route) or @words[word] is not :reused)
 
     // If the code shows the load, the word is a copy like any other, and a callee that changes it
     // comes under the second limit.
@@ -88,12 +92,18 @@ fn World.may(self, action: Action) -> Bool {
   }
 }
 
-// The value isn't lost. Unless a saved register keeps it, the highest copy isn't changed.
-fn World.is_within_limits(self) -> Bool {
-  if @keepers.any(register => not volatile_registers.has(register)) { return true }
+fn World.is_kept_by(self, register: Register) -> Bool {
+  not volatile_registers.has(register)
+    and if register == @own { @traced.has(register) } else { @keepers.has(register) }
+}
 
-  highest = @highest() else return not @holders.is_empty()
-  @words[highest] is :copy_of
+// No path has lost the value. Unless each keeps it in a saved register, no highest copy is changed.
+fn are_within_limits(worlds: [World]) -> Bool {
+  worlds.all(world => Register.all.any(register => world.is_kept_by(register)))
+    or worlds.all(world => {
+      highest = world.highest() else return not world.holders.is_empty()
+      world.words[highest] is :copy_of
+    })
 }
 
 fn World.restore(self, route: Route) -> Action {
@@ -127,6 +137,11 @@ fn code_of(action: Action, own: Register) -> Text {
   }
 }
 
+// r6 says which of the two paths is taken.
+fn on_path(path: Int, code: Str, label: Str) -> Text {
+  "{if path == 0 { "bne" } else { "beq" }} r6, r5, {label} / {code} / {label}:"
+}
+
 fn pick<T: Copy + Owned>(edit rng: Rng, choices: [T]) -> T { choices[rng.below(choices.size)] }
 
 fn draw_action(edit rng: Rng, own: Register, words: [Int]) -> Action {
@@ -147,20 +162,31 @@ fn draw_action(edit rng: Rng, own: Register, words: [Int]) -> Action {
 
 // Shuffles the value, and then puts it back in its own register.
 fn shuffle(edit rng: Rng, own: Register, is_sized: Bool) -> Text {
-  words = rng.sample(List.filled_by(word_count, word => word), pick(edit rng, [1, 2, 3]))
-  var world = World { own, is_sized, holders: Set.of([own]), keepers: Set.of([own]) }
-  var lines = List<Text>()
-  for _ in 0..rng.between(4, 24) {
+  at_first = Set.of([own])
+  entry = World { own, is_sized, holders: at_first, keepers: at_first, traced: at_first }
+  words = rng.sample(List.filled_by(word_count, word => word), pick(edit rng, [1, 2, 3, 6]))
+  has_branches = rng.chance(0.4)
+  var worlds: List<World> = [entry, entry], lines = List<Text>()
+  for i in 0..rng.between(4, 24) {
     action = draw_action(edit rng, own, words)
-    var next = copy world
-    next.run(action)
-    if world.may(action) and next.is_within_limits() {
-      world = next
-      lines.push(code_of(action, own))
-    }
+    paths: List<Int> = if has_branches and rng.chance(0.4) { [rng.below(2)] } else { [0, 1] }
+    if not paths.all(path => worlds[path].may(action)) { continue }
+
+    var next = copy worlds
+    for path in paths { next[path].run(action) }
+    traced = next[0].traced.intersection(next[1].traced)
+    for edit world in next { world.traced = traced }
+    if not are_within_limits(next) { continue }
+
+    worlds = next
+    code = code_of(action, own)
+    lines.push(if paths.size == 1 { on_path(paths[0], code, ".a{i}") } else { code })
   }
 
-  lines.push(code_of(world.restore(pick(edit rng, Route.all)), own))
+  route = pick(edit rng, Route.all)
+  restores = worlds.map(world => code_of(world.restore(route), own))
+  if restores[0] == restores[1] { return (lines + [restores[0]]).join(" / ") }
+  for path, code in restores { lines.push(on_path(path, code, ".b{path}")) }
   lines.join(" / ")
 }
 
@@ -171,7 +197,7 @@ fn generate(edit rng: Rng) -> Text {
   (save_lr, restore_lr) = if own is :lr { ("", "") } else { ("push lr", "pop lr") }
   callees = List.filled_by(word_count, at => "spoil{at}: {access("store", :r7, at, :sp)} / ret")
   """
-    start: set s0, 7 / set fp, 8 / set r7, 9 / call f
+    start: set s0, 7 / set fp, 8 / set r7, 9 / set r6, {rng.below(2)} / call f
     set r0, 7 / bne s0, r0, .broken / set r0, 8 / bne fp, r0, .broken / halt / .broken: trap
     f: {save_lr} / push s1 / push s2 / push s3 / move s1, sp / addi sp, sp, -{4 * word_count}
     {if is_sized { "sub sp, sp, r5" } else { "" }} / {shuffle(edit rng, own, is_sized)}
