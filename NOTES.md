@@ -29,8 +29,8 @@ None.
 - An instruction is also unknown if no register is at a fixed distance from the base, or if no one place has the return address on every path. A saved register with no such place is only marked `?`. But code that only runs in the program's first frame is outermost in both cases, and is only unknown where its paths disagree.
 - While `sp` is at no fixed distance from the frame, a register's saved word is forgotten once the register may have been loaded from it and `sp` may then have risen. Any `pop` or load through that `sp` may be such a load, unless it's of one of the last eight words that were pushed through it. A store that can't be placed does the same, if a register is known to have the value by then.
 - A register is *restored* at an instruction that can lead to a `ret`, if it's known to be in place at every `ret` of that body. Unless it's restored, its words are forgotten once they may have been changed or freed, if it may have been loaded back through an address that can't be placed. A call's own rule counts them as changed already. In code that can't return, a pointer that was worked out from just arguments and constants is taken to lead outside the frame.
+- The same goes for a register whose save may be somewhere else: its value was stored through an address that can't be placed, other than by a `push` after a save, or paths keep it in different places, or it has over four copies. Only the highest four are remembered. That lasts until the whole frame is freed.
 - After a call to a function that's seen to return with `sp` at the wrong offset, `sp` isn't trusted. Any other function is taken to keep the convention, even one with an unknown range.
-- At most four saved copies of one register are remembered at a time.
 - A table's file in which neighboring rows have the same rule is refused as damaged. So is a lean table's that gives a place for one of `s0` to `s4`.
 - A table in the first format, which didn't say what each call calls, is refused with exit code 2 and a message that says to derive it again. Programs and dumps have only ever had one format.
 - A names file's `program` line may be anywhere in it, and if there are several, each has to match. One without all 16 digits is a bad line. `trace` checks the names against the table, before it checks the dump.

@@ -20,8 +20,8 @@ pub data Outlook { can_return: Bool, restored: Registers }
 
 type Save { kept: Kept, offset: i32 }
 
-// Real code saves a register once or twice. Forgetting further copies can never make a rule wrong,
-// and it keeps the work in proportion to the program's size.
+// Real code saves a register once or twice. Only listing the highest copies keeps the work in
+// proportion to the program's size.
 const max_saves_each = 4
 
 // How many of the words that were pushed through a moving sp are counted, for the same reason.
@@ -142,7 +142,7 @@ pub Copies is Facts {
     claim if (old self).is_in_order() { @is_in_order() }
 
     before = @summary()
-    @unlisted |= other.unlisted
+    @unlisted |= other.unlisted | @kept_differently(other)
     for kept in 0..kept_count { @holders[kept] &= other.holders[kept] }
     @doubted |= other.doubted
     @saves.retain(save => other.saves.has(save))
@@ -157,6 +157,22 @@ pub Copies is Facts {
 // Enough to tell whether a merge changed anything, since it never adds a save.
 fn Copies.summary(self) -> ([Registers; kept_count], [Int; 7]) {
   (@holders, [@saves.size, @doubted, @unlisted, @reloaded, @pushed, @given, Int(@is_outermost)])
+}
+
+// The kept registers that two paths don't rely on the same place for. One path may just have left a
+// register alone, but if it has loaded it back, it's done with the word.
+fn Copies.kept_differently(self, other: Copies) -> Registers {
+  var different = Registers(0)
+  for kept, register in kept_registers {
+    own = bit(register)
+    keepers = (outlasts_calls & ~own) | ((@reloaded | other.reloaded) & own)
+    if (@holders[kept] ^ other.holders[kept]) & keepers != 0
+        or @highest_save(u8(kept)) != other.highest_save(u8(kept)) {
+      different |= own
+    }
+  }
+
+  different
 }
 
 spec fn Copies.holds(self, kept: Int, register: Register) -> Bool {
@@ -190,9 +206,9 @@ pub fn Copies.step(edit self, instruction: Instruction, layout: Layout, ahead: O
       if layout.accessed is none { @load_unplaced(a, b, n, ahead.can_return) }
       @load(a, layout.accessed)
     }
-    :store(a, _, _) => @store(layout.accessed, @kept_in(a))
+    :store(a, _, _) => @store(layout.accessed, @kept_in(a), is_push: false)
     :push(a) => {
-      @store(layout.accessed, @kept_in(a))
+      @store(layout.accessed, @kept_in(a), is_push: true)
       @put(:sp, none)
     }
     :pop(a) => {
@@ -422,14 +438,14 @@ fn Copies.put(edit self, register: Register, value: Kept?) {
   if value is some(kept) { @holders[kept] |= bit(register) }
 }
 
-fn Copies.store(edit self, accessed: i32?, value: Kept?) {
+fn Copies.store(edit self, accessed: i32?, value: Kept?, is_push: Bool) {
   claim @holders == old @holders
   claim if (old self).is_in_order() { @is_in_order() }
   claim every save in @saves {
     if accessed == save.offset { value == save.kept } else { (old @saves).has(save) }
   }
 
-  offset = accessed else return @store_unplaced()
+  offset = accessed else return @store_unplaced(value, is_push)
   @saves.retain(save => save.offset != offset)
 
   // Words from the base up belong to the caller.
@@ -443,16 +459,24 @@ fn Copies.store(edit self, accessed: i32?, value: Kept?) {
     @doubted &= ~own_bit(kept)
   }
 
-  if count < max_saves_each {
-    @saves.insert(@saves.partition_point(save => save.offset > offset), Save { kept, offset })
+  @saves.insert(@saves.partition_point(save => save.offset > offset), Save { kept, offset })
+  if count >= max_saves_each and @saves.find_last_where(save => save.kept == kept) is some(lowest) {
+    _ = @saves.remove(lowest)
+    @unlisted |= own_bit(kept)
   }
 }
 
 // By the calling convention, such a store doesn't land on a word that's still needed.
-fn Copies.store_unplaced(edit self) {
+fn Copies.store_unplaced(edit self, value: Kept?, is_push: Bool) {
   claim @lists_no_more_than(old self)
 
   @forget_words(@reloaded & @in_registers())
+
+  // It may be the save itself, unless it's pushed below one.
+  if value is some(kept) and not (is_push and @highest_save(kept) is not none) {
+    @unlisted |= own_bit(kept)
+  }
+
   @doubt_spare_words()
 }
 

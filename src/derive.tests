@@ -165,10 +165,14 @@ test "a start with no base is outermost, unless it's also called or its paths di
 }
 
 test "only four saved copies of a register are remembered" {
-  five = "push lr / push lr / push lr / push lr / push lr / call g"
-  three_gone = "store r0, [sp+16] / store r0, [sp+12] / store r0, [sp+8]"
-  expect rule_after("{five} / {three_gone}") == "base=sp+20 return=[base-16]"
-  expect rule_after("{five} / {three_gone} / store r0, [sp+4]").starts_with("unknown")
+  four = "push lr / push lr / push lr / push lr"
+  three_gone = "store r0, [sp+12] / store r0, [sp+8] / store r0, [sp+4]"
+  expect rule_after("{four} / call g / {three_gone}") == "base=sp+16 return=[base-16]"
+
+  // With a fifth, the highest is only relied on if the register is seen to be restored from it.
+  five = "push lr / {four} / call g"
+  expect rule_at_call("{five} / addi sp, sp, 16 / pop lr / ret") == "base=sp+20 return=[base-4]"
+  expect rule_after(five).starts_with("unknown")
 }
 
 fn lean_rule_after(code: Str) -> Text {

@@ -99,6 +99,10 @@ fn World.store(edit self, at: Int?, content: Content) {
   } else {
     @is_exposed = true
   }
+
+  if content is :on_entry(kept) and (at is none or @stack.count((_, it) => it == content) > 4) {
+    @unsure.add(kept)
+  }
 }
 
 fn after(worlds: [World], step: Step) -> List<World> {
@@ -160,6 +164,15 @@ fn may_be_lost(worlds: [World], kept: Register) -> Bool {
     or (worlds.any(world => world.is_exposed) and worlds.any(world => world.unsure.has(kept)))
 }
 
+// Whether some path has a copy that another lacks, in a word or in another saved register.
+fn is_kept_differently(worlds: [World], kept: Register) -> Bool {
+  common = places_of(worlds, kept)
+  worlds.any(world => places_of([world], kept).any(place => {
+    is_keeper = place is not :in_register(:r0 | :lr | :sp) and place != :in_register(kept)
+    is_keeper and not common.has(place)
+  }))
+}
+
 fn check_rule(found: Rule, worlds: [World]) {
   if Register.all.all(register => agreed(worlds, register, 0) is none) {
     are_different = worlds.any(world => world.get(:sp) != worlds[0].get(:sp))
@@ -195,9 +208,12 @@ fn check_steps(steps: [Step]) {
   var arriving = List.filled(steps.size + 1, List<World>())
   arriving[0].push(entry)
   for at in 0..=steps.size {
-    // A call's rule is also used while its callee runs.
-    if steps.get(at) is some(:call) {
-      for edit world in arriving[at] { world.is_exposed = true }
+    unsure = kept_registers.filter(kept => is_kept_differently(arriving[at], kept))
+    for edit world in arriving[at] {
+      world.unsure.extend(unsure)
+
+      // A call's rule is also used while its callee runs.
+      if steps.get(at) is some(:call) { world.is_exposed = true }
     }
 
     check_rule(derived.rule_at(at + 3), arriving[at])
