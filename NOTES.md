@@ -1,7 +1,8 @@
 # Notes
 
 ## Open questions about the spec
-None.
+- How long is a word "saved"? MACHINE.md now says: until its register is loaded from it for the last time. So a function breaks the convention if it loads `s0` back through a pointer, reuses the word, writes `s0` there again through a pointer, and then restores `s0` from that word. It can get a false value, since its code is that of an ordinary function that reads and writes an array.
+- In code that never returns, a pointer from the arguments is taken not to lead to the function's own saved words. Otherwise `load s0, [r0] / call abort` would lose `s0`. A function that does load a register back that way, and reuses the word, comes under the second limit. Is that the right side to err on?
 
 ## Rules that must always hold
 1. Looking up any instruction in the packed table gives exactly the rule that was derived for it, which in a lean table leaves out `s0` to `s4`.
@@ -47,7 +48,7 @@ None.
 ### Accepted limits
 - The machine is the one in MACHINE.md. No study of code alone can tell where a computed pointer leads, so the tables take it that code keeps the calling convention there.
 - Once `sp` has moved by a varying amount, the code doesn't show which word a `pop` frees. So a word counts as saved until its own register may have been loaded from it for the last time. A function that frees and reuses it sooner gets a false value for that register, as in `push s0 / sub sp, sp, r0 / add sp, sp, r0 / pop r2 / push r1 / move s0, r2`.
-- The highest copy in a frame is taken to be the save, once no saved register has the value. If that word is really an argument or a local, and a callee changes it, the value is false, as in `push s0 / call changes_it / push s0 / set s0, 1`.
+- The highest copy in a frame is taken to be the save, once no saved register is known to have the value on every path. If that word is really an argument or a local, and a callee changes it, the value is false, as in `push s0 / call changes_it / push s0 / set s0, 1`.
 - A function that only might return with `sp` at the wrong offset is trusted, though it breaks the convention. So after a call to `beq r0, r1, .a / push lr / .a: ret`, a backtrace can show a false frame and count as whole, if the call that it finds happens to fit.
 - A backtrace stops, truthfully, in these cases, though the stack is intact:
   - `start` jumps to a function that's also called, such as an `exit`. That function is unknown.

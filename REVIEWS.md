@@ -1,4 +1,5 @@
 # Reviews
+Bugs 1 to 6 below have been fixed, and a names file is now tied to its program. Bug 7 is still open.
 
 ## 2027-01-07, of commit 6a86cbf
 Three bugs were found. In each, code that keeps MACHINE.md's calling convention gets a false saved register with exit code 0, which breaks rule 2 of NOTES.md. The first two also lose a real call. All need unusual code, and lie just outside NOTES.md's "Accepted limits".
