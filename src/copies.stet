@@ -162,6 +162,8 @@ fn Copies.summary(self) -> ([Registers; kept_count], [Int; 7]) {
 // The kept registers that two paths don't rely on the same place for. One path may just have left a
 // register alone, but if it has loaded it back, it's done with the word.
 fn Copies.kept_differently(self, other: Copies) -> Registers {
+  if @holders == other.holders and @saves == other.saves { return 0 }
+
   var different = Registers(0)
   for kept, register in kept_registers {
     own = bit(register)
