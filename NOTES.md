@@ -54,4 +54,5 @@
   - `start` jumps to a function that's also called, such as an `exit`. That function is unknown.
   - A function ends in a `callr` that never returns. The one after it is unknown.
   - `sp` is above the frame's base, because the function has popped an argument or made room of a negative size.
+  - The code doesn't show which copy of a value is the save, and the backtrace needs that value. README.md lists the cases.
   - The table is lean, and a caller's base or return address is in one of `s0` to `s4`, or depends on an `fp` that was kept there. Only #0 has those registers, from the dump.
