@@ -164,11 +164,12 @@ fn may_be_lost(worlds: [World], kept: Register) -> Bool {
     or (worlds.any(world => world.is_exposed) and worlds.any(world => world.unsure.has(kept)))
 }
 
-// Whether some path has a copy that another lacks, in a word or in another saved register.
+// Whether some path has a copy that another lacks, in a word or in another register that outlasts
+// calls.
 fn is_kept_differently(worlds: [World], kept: Register) -> Bool {
   common = places_of(worlds, kept)
   worlds.any(world => places_of([world], kept).any(place => {
-    is_keeper = place is not :in_register(:r0 | :lr | :sp) and place != :in_register(kept)
+    is_keeper = place is not :in_register(:r0 | :lr) and place != :in_register(kept)
     is_keeper and not common.has(place)
   }))
 }
@@ -246,4 +247,8 @@ test "the same code is outermost if the program starts in it" (steps: Steps) {
       else => expect found == :unknown(:paths_disagree) and found == called.rule_at(at)
     }
   }
+}
+
+test "sp is one of the places that paths can differ in" {
+  check_steps([:push(:lr), :add(:fp, :sp, 0), :maybe_skip(1), :pop(:sp), :call])
 }
