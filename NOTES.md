@@ -1,12 +1,8 @@
 # Notes
 
-## Open questions about the spec
-- How long is a word "saved"? MACHINE.md now says: until its register is loaded from it for the last time. So a function breaks the convention if it loads `s0` back through a pointer, reuses the word, writes `s0` there again through a pointer, and then restores `s0` from that word. It can get a false value, since its code is that of an ordinary function that reads and writes an array.
-- In code that never returns, a pointer from the arguments is taken not to lead to the function's own saved words. Otherwise `load s0, [r0] / call abort` would lose `s0`. A function that does load a register back that way, and reuses the word, comes under the second limit. Is that the right side to err on?
-
 ## Rules that must always hold
 1. Looking up any instruction in the packed table gives exactly the rule that was derived for it, which in a lean table leaves out `s0` to `s4`.
-2. A backtrace shows only calls that are really in progress, in order, with their real saved registers, wherever the crash came. That includes halfway through a function's setup or teardown. It holds for code that keeps MACHINE.md's calling convention, and a stack that's intact, apart from two rare kinds of code that get a false register, and so perhaps a false frame: one that reuses a saved word early, and one that has a changed argument or local where the save is expected. Both are under "Accepted limits".
+2. A backtrace shows only calls that are really in progress, in order, with their real saved registers, wherever the crash came. That includes halfway through a function's setup or teardown. It holds for code that keeps MACHINE.md's calling convention, and a stack that's intact, apart from the rare code under "Accepted limits" that gets a false register, and so perhaps a false frame.
 3. If two paths disagree about the frame and no frame register settles it, that range is marked unknown. If one does settle it, it isn't.
 4. A backtrace stops at an unknown range, and says why. It never guesses, and never passes off a part of the chain as the whole.
 5. Neighboring rows of a table never have the same rule.
@@ -47,12 +43,25 @@
 
 ### Accepted limits
 - The machine is the one in MACHINE.md. No study of code alone can tell where a computed pointer leads, so the tables take it that code keeps the calling convention there.
+- A word is saved until its register is loaded from it for the last time, as MACHINE.md says. So a function breaks the convention if it loads `s0` back through a pointer, reuses the word, writes `s0` there again through a pointer, and then restores `s0` from that word. It can get a false value, since its code is that of an ordinary function that reads and writes an array.
+- In code that never returns, a pointer from the arguments is taken to lead outside the frame. Otherwise `load s0, [r0] / call abort` would lose `s0`. A function that does load a register back that way, and reuses the word, gets a false value.
 - Once `sp` has moved by a varying amount, the code doesn't show which word a `pop` frees. So a word counts as saved until its own register may have been loaded from it for the last time. A function that frees and reuses it sooner gets a false value for that register, as in `push s0 / sub sp, sp, r0 / add sp, sp, r0 / pop r2 / push r1 / move s0, r2`.
 - The highest copy in a frame is taken to be the save, once no saved register is known to have the value on every path. If that word is really an argument or a local, and a callee changes it, the value is false, as in `push s0 / call changes_it / push s0 / set s0, 1`.
 - A function that only might return with `sp` at the wrong offset is trusted, though it breaks the convention. So after a call to `beq r0, r1, .a / push lr / .a: ret`, a backtrace can show a false frame and count as whole, if the call that it finds happens to fit.
+- A function that loads a saved register through a pointer can get `?` though it restores the register, if it jumps to a function whose `ret` is in an unknown range.
 - A backtrace stops, truthfully, in these cases, though the stack is intact:
   - `start` jumps to a function that's also called, such as an `exit`. That function is unknown.
-  - A function ends in a `callr` that never returns. The one after it is unknown.
+  - `start` aligns `sp` and later jumps back to itself.
+  - A function ends in a `callr` that never returns. The one after it is unknown. If that one then seems to return with `sp` at the wrong offset, the first function's callers lose `sp` too.
+  - An `addr` names a function that returns with `sp` at the wrong offset. Then `sp` is lost after every `callr`, even if no path reaches that `addr`.
+  - A `callr` goes to an offset from an `addr`, as into a row of `jump`s, or the code runs off the program's end.
+  - A frame has a fixed size that `or` worked out, and no frame register.
+  - A function saves `lr` after aligning `sp`. No rule can name that word.
+  - A function reads its own return address by `load lr, [fp+4]`, makes a call, and then moves `sp` by a varying amount.
+  - A function pushes `lr` and also keeps it in `s0`, and a callee changes `s0` without saving it.
   - `sp` is above the frame's base, because the function has popped an argument or made room of a negative size.
   - The code doesn't show which copy of a value is the save, and the backtrace needs that value. README.md lists the cases.
   - The table is lean, and a caller's base or return address is in one of `s0` to `s4`, or depends on an `fp` that was kept there. Only #0 has those registers, from the dump.
+- If `assemble` can't write the names, it has already replaced the program. If a program doesn't crash, `run` leaves any older dump in place.
+- Every command but `triage` reads a whole file before it looks at its kind.
+- Where two labels share an address, only the last is printed.
