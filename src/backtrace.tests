@@ -1,19 +1,18 @@
 import ./derive { Call, Derived }
 import ./emulator
 import ./rule { Detail }
-import ./samples { build, one_body }
+import ./samples { build, one_body, position_at, table_of }
 
 fn backtrace_of(source: Str, detail: Detail = :full) -> Backtrace {
   program = build(source)
   crash = emulator.run(program, 1000) else panic("it didn't crash")
-  full = derive.derive(program)
-  walk(unwind_table.pack(if detail is :lean { full.to_lean() } else { full }), crash)
+  walk(table_of(program, detail), crash)
 }
 
 // Each call's position, and why the backtrace stopped.
 fn chain(source: Str, detail: Detail = :full) -> (List<Int>, Stop?) {
   found = backtrace_of(source, detail)
-  (found.calls.map(call => (Int(call.address) - machine.code_start) / 4), found.stop)
+  (found.calls.map(call => position_at(call.address)), found.stop)
 }
 
 // Positions 0 and 1 are start's, and f begins at 2.
@@ -152,10 +151,7 @@ test "a false table can't make it go on forever" {
 
 test "another program's table is refused" {
   crash = emulator.run(build("start: trap"), none) else panic("it didn't crash")
-  expect walk(
-    unwind_table.pack(derive.derive(build("start: trap / ret"))),
-    crash,
-  ) fails WrongTable {}
+  expect walk(table_of(build("start: trap / ret")), crash) fails WrongTable {}
 }
 
 test "a word that a callee left on the stack doesn't become a frame" {

@@ -1,14 +1,31 @@
-import ./samples { build }
+import ./machine { Instruction }
+import ./samples { build, derive_as, position_at, symbols_of }
 
-// The rule before each instruction of a function that's called.
-fn rules_of(function: Str) -> List<Text> {
-  program = build("start: call f / halt / g: ret / f: {function}")
-  derived = derive(program)
-  List.filled_by(program.size() - 3, at => "{derived.rule_at(at + 3)}")
+// An instruction, and the rule before it.
+type Line { instruction: Instruction, rule: Text }
+
+// Derives a function that's called. It may call `g`, which just returns.
+fn lines_of(function: Str, detail: Detail = :full) -> List<Line> {
+  source = "start: call f / halt / g: ret / f: {function}"
+  label = symbols_of(source).first_where(symbol => symbol.name == "f") else panic("f has a label")
+  first = position_at(label.address)
+  program = build(source)
+  derived = derive_as(program, detail)
+  List.filled_by(program.size() - first, at => Line {
+    instruction: program.code[first + at],
+    rule: derived.rule_at(first + at).describe(detail),
+  })
 }
 
-fn rule_after(code: Str) -> Text {
-  rules_of("{code} / trap").last() else panic("there's a trap")
+fn rules_of(function: Str) -> List<Text> { lines_of(function).map(line => line.rule) }
+
+fn rule_after(code: Str, detail: Detail = :full) -> Text {
+  lines_of("{code} / trap", detail).last()?.rule else panic("there's a trap")
+}
+
+fn rule_at_last_call(function: Str) -> Text {
+  lines_of(function).last_where(line => line.instruction.is_call())?.rule
+    else panic("it has no call")
 }
 
 test "each step of a function's setup and teardown" {
@@ -114,12 +131,6 @@ test "a moving sp only frees the word of a register that may have been loaded ba
   expect rule_after("{moving} / {freed}") == "base=fp+8 return=[base-4] s0=? fp=[base-8]"
 }
 
-// The rule at the function's last `call g`.
-fn rule_at_call(function: Str) -> Text {
-  code = build("start: call f / halt / g: ret / f: {function}").code
-  rules_of(function)[(code.find_last_where(it => it == :call(2)) else panic("no call")) - 3]
-}
-
 test "a load through a pointer costs a register, unless the code shows that it's still saved" {
   setup = "push lr / push fp / move fp, sp / push s0 / sub sp, sp, r0"
   teardown = "move sp, fp / pop fp / pop lr / ret"
@@ -127,19 +138,20 @@ test "a load through a pointer costs a register, unless the code shows that it's
   lost = "base=fp+8 return=[base-4] s0=? fp=[base-8]"
 
   load = each("load s0, [sp+4] / push r1", "add r1, sp, r2 / load s0, [r1]", "load s0, [r1]")
-  expect rule_at_call("{setup} / {load} / call g / load s0, [fp-4] / {teardown}") == saved
-  expect rule_at_call("{setup} / {load} / call g / add sp, sp, r3 / pop s0 / {teardown}") == lost
+  expect rule_at_last_call("{setup} / {load} / call g / load s0, [fp-4] / {teardown}") == saved
+  expect rule_at_last_call("{setup} / {load} / call g / add sp, sp, r3 / pop s0 / {teardown}")
+    == lost
 
   // Code that can't return keeps what was shown before it, and can load through an argument.
   returns = "beq r0, r1, .bad / load s0, [fp-4] / {teardown}"
-  expect rule_at_call("{setup} / {load} / {returns} / .bad: call g / trap") == saved
-  expect rule_at_call("{setup} / {load} / call g / trap")
+  expect rule_at_last_call("{setup} / {load} / {returns} / .bad: call g / trap") == saved
+  expect rule_at_last_call("{setup} / {load} / call g / trap")
     == if load == "load s0, [r1]" { saved } else { lost }
 }
 
 test "a function that reads its own return address keeps it" {
   ending = each("pop lr / ret", "trap")
-  expect rule_at_call("push lr / load lr, [sp] / call g / store r0, [r1] / call g / {ending}")
+  expect rule_at_last_call("push lr / load lr, [sp] / call g / store r0, [r1] / call g / {ending}")
     == "base=sp+4 return=[base-4]"
 }
 
@@ -171,21 +183,17 @@ test "only four saved copies of a register are remembered" {
 
   // With a fifth, the highest is only relied on if the register is seen to be restored from it.
   five = "push lr / {four} / call g"
-  expect rule_at_call("{five} / addi sp, sp, 16 / pop lr / ret") == "base=sp+20 return=[base-4]"
+  expect rule_at_last_call("{five} / addi sp, sp, 16 / pop lr / ret")
+    == "base=sp+20 return=[base-4]"
   expect rule_after(five).starts_with("unknown")
-}
-
-fn lean_rule_after(code: Str) -> Text {
-  program = build("start: call f / f: {code} / trap")
-  derive(program).to_lean().rule_at(program.size() - 1).describe(:lean)
 }
 
 test "a lean rule keeps the base, the return address and fp, even if they're in s0 to s4" {
   code = "push lr / push s0 / push fp / move fp, sp / set s0, 1 / set s1, 1 / sub sp, sp, r0"
   expect rule_after(code) == "base=fp+12 return=[base-4] s0=[base-8] s1=? fp=[base-12]"
-  expect lean_rule_after(code) == "base=fp+12 return=[base-4] fp=[base-12]"
-  expect lean_rule_after("set fp, 1 / set s4, 1") == "base=sp+0 return=lr fp=?"
-  expect lean_rule_after("move s0, sp / move s1, lr / move s2, fp / set fp, 0 / sub sp, sp, r0")
+  expect rule_after(code, :lean) == "base=fp+12 return=[base-4] fp=[base-12]"
+  expect rule_after("set fp, 1 / set s4, 1", :lean) == "base=sp+0 return=lr fp=?"
+  expect rule_after("move s0, sp / move s1, lr / move s2, fp / set fp, 0 / sub sp, sp, r0", :lean)
     == "base=s0+0 return=s1 fp=s2"
 }
 

@@ -1,15 +1,13 @@
 // Generates programs in the styles that compilers use, and stops them before every instruction that
 // they run. Each backtrace is compared with a record of the calls that were really made.
 import random { Rng }
-import ./assembler
 import ./backtrace { Backtrace, Stop }
 import ./derive { Derived }
 import ./emulator { Emulator }
 import ./machine { Register }
 import ./names { Symbol }
 import ./rule { Detail, Place, Reason }
-import ./samples { build }
-import ./unwind_table
+import ./samples { build, position_at, symbols_of, table_of }
 
 const function_count = 6
 const saved_registers: [Register; 6] = [:s0, :s1, :s2, :s3, :s4, :fp]
@@ -333,10 +331,8 @@ fn at_every_step(seed: u32, mix: Mix, detail: Detail, check: fn(Backtrace, [Call
 
 pub fn step_through(source: Str, detail: Detail, check: fn(Backtrace, [Call])) {
   program = build(source)
-  symbols = assembler.assemble(source.replace("/", "\n")).symbols
-  full = derive.derive(program)
-  file = unwind_table.pack(if detail is :lean { full.to_lean() } else { full }).to_file()
-  packed = unwind_table.from_file(file)
+  symbols = symbols_of(source)
+  packed = table_of(program, detail)
   var running = Emulator(program), callers = List<Call>()
   for _ in 0..max_steps {
     doubt = doubt_at(symbols, running.pc)
@@ -344,7 +340,7 @@ pub fn step_through(source: Str, detail: Detail, check: fn(Backtrace, [Call])) {
     found = backtrace.walk(packed, running.dump(:out_of_steps))
     check(found, (callers + [current]).reversed())
 
-    instruction = program.code[(Int(running.pc) - machine.code_start) / 4]
+    instruction = program.code[position_at(running.pc)]
     if instruction.is_call() { callers.push(current) }
     if instruction is :ret { callers.pop() }
     running.step() catch stop {
@@ -394,7 +390,7 @@ fn check_lean_backtrace(found: Backtrace, real: [Call], full: Derived) {
         == if known.has(register) { call.registers[Int(register)] } else { none }
     }
 
-    stop: Stop? = match full.rule_at((Int(call.address) - machine.code_start) / 4) {
+    stop: Stop? = match full.rule_at(position_at(call.address)) {
       :outermost(_) => none
       :unknown(reason) => :unknown(reason)
       :known(frame) if not known.has(frame.base.register) => :base_unavailable(frame.base.register)

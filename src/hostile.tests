@@ -8,7 +8,7 @@ import ./machine { Instruction, Position }
 import ./plain_paths { Line, plain_bodies, plain_fits, source_of }
 import ./program { ProgramId }
 import ./rule { Rule }
-import ./samples { build, lean_text, one_body }
+import ./samples { build, lean_text, one_body, table_of }
 import ./unwind_table
 
 // Brings an instruction's target into the code, where it does more than make the word illegal.
@@ -31,12 +31,12 @@ test "any code gets a table, and any crash of it a backtrace" (code: List<Instru
 
   loaded = program.from_file(program.to_file(0, words))
   derived = derive.derive(loaded)
-  packed = unwind_table.from_file(unwind_table.pack(derived).to_file())
+  packed = table_of(loaded)
   for at in 0..words.size { expect packed.lookup(u32(at)) == derived.rule_at(at) }
   expect packed.rows().chunks_by(row => packed.rules[row.rule_number]).size == packed.rows().size
 
   // The lean table has a row for each run of instructions whose rules read the same.
-  lean = unwind_table.from_file(unwind_table.pack(derived.to_lean()).to_file())
+  lean = table_of(loaded, :lean)
   texts = List.filled_by(words.size, at => lean_text(derived.rule_at(at)))
   for at, text in texts { expect lean.lookup(u32(at)).describe(lean.detail) == text }
   expect lean.rows().size == texts.chunks_by(text => text[..]).size
@@ -96,7 +96,7 @@ fn flooded(id: ProgramId, at: Int, word: u32) -> Dump {
 
 test "whatever a return address holds, its call is shown just if it fits" (lines: [Line; 8]) {
   loaded = build("start: call .at0 / trap / {source_of(lines)}")
-  packed = unwind_table.from_file(unwind_table.pack(derive.derive(loaded)).to_file())
+  packed = table_of(loaded)
   bodies = plain_bodies(loaded.code)
   for at, studied in bodies {
     body = studied else continue

@@ -3,6 +3,7 @@ import codec
 import random
 import server/scenarios { CommandResult, read_file, read_file_bytes, run_command, write_file }
 import ./machine { Instruction }
+import ./samples { in_lines }
 
 const sample = """
   start:
@@ -143,7 +144,7 @@ test "trace prints the chain of calls" with scenarios {
 
 // Makes b.table and b.dump.
 fn crash_other(source: Str, run_options: Str = "") {
-  write_file("b.s", source.replace("/", "\n"))
+  write_file("b.s", in_lines(source))
   expect run_command("assemble b.s -o b.program").exit_code == 0
   expect run_command("derive b.program -o b.table").exit_code == 0
   expect run_command("run b.program -o b.dump {run_options}").exit_code == 0
@@ -309,7 +310,7 @@ fn with_pile(scene: fn()) {
     sloppy: push lr / beq r2, r3, .go / push r2 / .go: call tick / trap
     tick: addi r2, r2, -1 / ret
     """
-  scenarios.run(main, autostart: false, files: [("app.s", source.replace("/", "\n"))], () => {
+  scenarios.run(main, autostart: false, files: [("app.s", in_lines(source))], () => {
     expect run_command("assemble app.s -o app.program --names app.names").exit_code == 0
     expect run_command("derive app.program -o app.table").exit_code == 0
     for (name, steps) in [("a", 54), ("b", 33), ("c", 17)] {
@@ -597,7 +598,7 @@ fn with_both_kinds(scene: fn()) {
       ret / .bad: call fail
     fail: set s1, 7 / trap / halt
     """
-  scenarios.run(main, autostart: false, files: [("app.s", source.replace("/", "\n"))], () => {
+  scenarios.run(main, autostart: false, files: [("app.s", in_lines(source))], () => {
     expect run_command("assemble app.s -o app.program --names app.names") == CommandResult {}
     expect run_command("run app.program -o a.dump").exit_code == 0
     for (name, option, rows) in [("app.table", "--lean", 19), ("full.table", "", 23)] {

@@ -1,9 +1,6 @@
-import ./derive
 import ./emulator
 import ./machine
-import ./samples { backtrace_at, build }
-
-fn table_of(source: Str) -> Table { unwind_table.pack(derive.derive(build(source))) }
+import ./samples { backtrace_at, build, table_of }
 
 fn dump_of(source: Str, steps: Size? = none) -> Dump {
   emulator.run(build(source), steps) else panic("it didn't crash")
@@ -12,7 +9,7 @@ fn dump_of(source: Str, steps: Size? = none) -> Dump {
 // The dumps are named a, b and so on.
 fn pile_of(sources: [Str], dumps: [Dump], limit: Limit? = none) -> Pile {
   var pile = Pile(limit)
-  for i, source in sources { pile.add_table("table{i}", table_of(source)) }
+  for i, source in sources { pile.add_table("table{i}", table_of(build(source))) }
   for i, crash in dumps { pile.add_dump([u8('a' + i)], crash) }
   pile
 }

@@ -2,13 +2,33 @@
 import ./assembler
 import ./backtrace { Activation, Backtrace, Stop }
 import ./bodies { Bodies }
+import ./derive { Derived }
+import ./machine
+import ./names { Symbol }
 import ./program { Program }
-import ./rule { Rule }
+import ./rule { Detail, Rule }
+import ./unwind_table { Table }
 
-// Assembles the source, in which a slash also ends a line.
+// In the tests' assembly, a slash also ends a line.
+pub fn in_lines(source: Str) -> Text { source.replace("/", "\n") }
+
 pub fn build(source: Str) -> Program {
-  assembly = assembler.assemble(source.replace("/", "\n"))
+  assembly = assembler.assemble(in_lines(source))
   program.from_file(program.to_file(assembly.entry, assembly.words))
+}
+
+pub fn symbols_of(source: Str) -> List<Symbol> { assembler.assemble(in_lines(source)).symbols }
+
+pub fn position_at(address: u32) -> Int { (Int(address) - machine.code_start) / 4 }
+
+pub fn derive_as(code: Program, detail: Detail) -> Derived {
+  full = derive.derive(code)
+  if detail is :lean { full.to_lean() } else { full }
+}
+
+// The program's table, as it's read back from its file.
+pub fn table_of(code: Program, detail: Detail = :full) -> Table {
+  unwind_table.from_file(unwind_table.pack(derive_as(code, detail)).to_file())
 }
 
 // For a table that's made by hand. Every call fits every frame.
