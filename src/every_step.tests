@@ -1,371 +1,38 @@
-// Generates programs in the styles that compilers use, and stops them before every instruction that
-// they run. Each backtrace is compared with a record of the calls that were really made.
-import random { Rng }
+// At every instruction of programs in the styles that compilers use, the backtrace is compared with
+// the calls that were really made.
 import ./backtrace { Backtrace, Stop }
+import ./compiler_styles { Mix, generate }
 import ./derive { Derived }
-import ./emulator { Emulator }
 import ./machine { Register }
-import ./names { Symbol }
-import ./rule { Detail, Place, Reason }
-import ./samples { build, position_at, symbols_of, table_of }
+import ./rule { Detail, Frame, kept_registers }
+import ./samples { build, position_at }
+import ./stepping { RealFrame, check_frame, check_nothing_is_false, saved_registers, step_through }
 
-const function_count = 6
-const saved_registers: [Register; 6] = [:s0, :s1, :s2, :s3, :s4, :fp]
-
-type Writer { rng: Rng, lines: List<Text> = [], cold: List<Text> = [], labels: Int = 0 }
-
-// What a function's body may do.
-type Room {
-  number: Int,  // It only calls functions with higher numbers, or uses up r6, so the program ends.
-  may_call: Bool,
-  may_move_sp: Bool,  // By an amount that depends on the path.
-  writable: List<Text>,
-  restores: Bool = false,  // Every return that it leads to plainly restores the registers.
-}
-
-fn Writer.add(edit self, line: Str) { @lines.push(line) }
-
-fn Writer.label(edit self) -> Text {
-  @labels += 1
-  ".l{@labels}"
-}
-
-// r7 is a random number generator that the whole program shares. This leaves 0 to 3 in r0.
-const roll = "set r0, 75 / mul r7, r7, r0 / addi r7, r7, 74 / set r0, 1024 / div r0, r7, r0 / set r1, 3 / and r0, r0, r1"
-
-fn Writer.maybe_jump(edit self, label: Str) { @add("{roll} / set r1, 2 / blt r0, r1, {label}") }
-
-fn Writer.body(edit self, room: Room, depth: Int) {
-  for _ in 0..@rng.between(1, 3) { @statement(room, depth) }
-}
-
-fn Writer.statement(edit self, room: Room, depth: Int) {
-  callee = "f{@rng.between(room.number + 1, function_count)}"
-  (first, second) = (@label(), @label())
-  match @rng.below(if depth == 0 { 4 } else { 18 }) {
-    0 | 1 if room.may_call => @add("call {callee}")
-    2 if room.may_call => @add("addr r2, {callee} / callr r2")
-    4 => {
-      @add("push r7")
-      @body(Room { ..room, may_move_sp: false }, depth - 1)
-      @add("pop r2")
-    }
-    5 => {
-      @maybe_jump(first)
-      @body(room, depth - 1)
-      @add("{first}:")
-    }
-    6 => {
-      @add("{first}:")
-      @body(room, depth - 1)
-      @maybe_jump(first)
-    }
-    7 => {
-      @add("{roll} / switch r0, 2 / jump {first} / jump {second}")
-      @body(room, depth - 1)
-      @add("{first}:")
-      @body(room, depth - 1)
-      @add("{second}:")
-    }
-    8 if room.may_move_sp => @add("{roll} / set r1, 4 / mul r0, r0, r1 / sub sp, sp, r0")
-    9 if room.may_move_sp => {
-      @maybe_jump(first)
-      @cold.push("{first}: push r7 / jump {second}")
-      @add("{second}:")
-    }
-    10 if room.may_move_sp => @add(
-      "{roll} / move r1, r0 / set r2, 0 / {first}: push r0 / addi r0, r0, -1 / bge r0, r2, {first} /"
-        + "{second}: pop r0 / addi r1, r1, -1 / bge r1, r2, {second}"
-    )
-    11 if room.may_call => {
-      @add("bne r7, r7, {first}")
-      @cold.push("{first}: call die")
-    }
-    12 if room.may_move_sp => @add("set r0, -{8 << @rng.below(4)} / and sp, sp, r0")
-    13 if room.may_call => @add(
-      "set r0, 0 / beq r6, r0, {first} / addi r6, r6, -1 / call f{@rng.between(0, room.number)} / {first}:"
-    )
-    14 | 15 => @lend_word(room)
-    16 | 17 if room.restores => @load_item(room)
-    else => @add("move {@rng.choice(room.writable) else "r3"}, r7")
-  }
-}
-
-// Overwrites a word through an address that the analysis doesn't follow.
-fn scribble(offset: Int) -> Text { "or r1, sp, sp / store r7, [r1+{offset}]" }
-
-// Makes an argument or a local that begins as a copy of any saved register, and is then changed.
-fn Writer.lend_word(edit self, room: Room) {
-  @add("push {saved_registers[@rng.below(saved_registers.size)].name}")
-  @add(if room.may_call and @rng.chance(0.5) { "call change_argument" } else { scribble(0) })
-  @add("pop {@rng.choice(room.writable + ["r2"]) else "r2"}")
-}
-
-// Loads a register that the function has saved, as from an array or through a pointer.
-fn Writer.load_item(edit self, room: Room) {
-  register = @rng.choice(room.writable) else "r3"
-  @add("push r7 / or r1, sp, sp / load {register}, [{if @rng.chance(0.5) { "r1" } else { "sp" }}]")
-  @add("pop r2")
-}
-
-type Style =
-  | leaf
-  | pushes
-  | stores
-  | sized_by_scratch  // Like `stores`, but the size is worked out in a register each time.
-  | sized_by_saved    // It makes room for locals, and keeps their size in a saved register.
-  | return_in_register
-  | frame_register
-  | aligned  // It has a frame register, and rounds sp down.
-
-fn Writer.function(edit self, number: Int, mix: Mix) {
-  style = Style.all[@rng.below(Style.all.size)]
-  saved = @rng.sample(saved_registers, @rng.between(1, 4)).map(register => Text(register.name))
-  special = saved[0]
-  var to_save = saved + if style is :leaf | :return_in_register { [] } else { ["lr"] }
-  @rng.shuffle(edit to_save)
-
-  // Some functions leave before they set up their frame.
-  @add("f{number}:")
-  if @rng.chance(0.3) { @maybe_jump(".leave") }
-
-  words = to_save.size + 2
-  size_in_r3 = "set r3, {words} / set r4, 4 / mul r3, r3, r4"
-  uses_stores = style is :stores | :sized_by_scratch
-  has_frame_register = style is :frame_register | :aligned
-  if uses_stores {
-    @add(
-      if style is :stores { "addi sp, sp, -{4 * words}" } else { "{size_in_r3} / sub sp, sp, r3" }
-    )
-    for i, name in to_save { @add("store {name}, [sp+{4 * i + 4}]") }
-  } else {
-    for name in to_save { @add("push {name}") }
-  }
-
-  if style is :return_in_register { @add("move {special}, lr") }
-  if style is :sized_by_saved { @add("set {special}, -{4 * words} / add sp, {special}, sp") }
-  if has_frame_register { @add("addi {special}, sp, 8") }
-  if style is :aligned { @add("set r0, -32 / and sp, sp, r0") }
-  room = Room {
-    number,
-    may_call: style is not :leaf,
-    may_move_sp: has_frame_register,
-    writable: copy saved[1..],
-    restores: mix is :plain,  // In the others, it may jump to a function that doesn't.
-  }
-
-  @body(room, 2)
-  if style is :return_in_register { @add("move lr, {special}") }
-  if style is :sized_by_saved { @add("sub sp, sp, {special}") }
-  if has_frame_register { @add("addi sp, {special}, -8") }
-
-  if uses_stores {
-    for i, name in to_save {
-      @add("load {name}, [sp+{4 * i + 4}]")
-      if name != "lr" and @rng.chance(0.3) { @add(scribble(4 * i + 4)) }
-    }
-
-    @add(
-      if style is :stores { "addi sp, sp, {4 * words}" } else { "{size_in_r3} / add sp, sp, r3" }
-    )
-  } else {
-    for name in reverse to_save { @add("pop {name}") }
-  }
-
-  @add(if @rng.chance(0.3) { ".leave: jump f{number + 1}" } else { ".leave: ret" })
-  @lines.append(replace(edit @cold, []))
-}
-
-// A function that calls others from an unknown range, though it keeps the calling convention. The
-// range is all of its code from the label that names the reason.
-fn Writer.doubtful_function(edit self, number: Int, reason: Reason) {
-  @add("f{number}: push lr / push s0 / push s1")
-  if @rng.chance(0.3) { @add("call f{number + 1}") }
-  if reason is :paths_disagree {
-    @add("{roll} / move s0, r0 / set r1, 2 / blt s0, r1, paths_disagree{number} / push r7")
-  } else {
-    @add("move r3, sp / set r0, -16 / and sp, sp, r0 / push r3 / set r3, 0")
-  }
-
-  @add("{reason.name}{number}: call f{number + 1}")
-  @body(Room { number, may_call: true, may_move_sp: false, writable: ["s1"] }, 1)
-  @add(
-    if reason is :paths_disagree { "set r1, 2 / blt s0, r1, .a / pop r2 / .a:" } else { "pop sp" }
-  )
-  @add("pop s1 / pop s0 / pop lr / ret")
-  @lines.append(replace(edit @cold, []))
-}
-
-// A function that restores its registers while sp is at no fixed distance from its frame, and then
-// uses their words for something else.
-fn Writer.reusing_function(edit self, number: Int) {
-  var to_save: List<Text> = ["lr", "s0", "s1"]
-  @rng.shuffle(edit to_save)
-  @add("f{number}: push fp / move fp, sp")
-  for name in to_save { @add("push {name}") }
-
-  (make_room, free_room) = match @rng.below(3) {
-    0 => ("add s0, s0, s0 / add s0, s0, s0 / sub sp, sp, s0", "add sp, sp, s0")
-    1 => ("set r1, 2 / blt s0, r1, .a / push r7 / .a:", "set r1, 2 / blt s0, r1, .b / pop r2 / .b:")
-    else => ("move s0, sp / or s0, s0, s0 / set r0, -16 / and sp, sp, r0", "move sp, s0")
-  }
-
-  @add("{roll} / move s0, r0 / {make_room} / call f{number + 1}")
-  @body(Room { number, may_call: true, may_move_sp: false, writable: ["s1"] }, 1)
-  @add(free_room)
-
-  by_pops = @rng.chance(0.5)
-  for i, name in reverse to_save {
-    word = if @rng.chance(0.5) { "[fp-{4 * i + 4}]" } else { "[sp+{8 - 4 * i}]" }
-    @add(if by_pops { "pop {name}" } else { "load {name}, {word}" })
-  }
-
-  if not by_pops { @add("addi sp, sp, 12") }
-  @add("push r7 / push r7 / push r7 / move sp, fp / pop fp / ret")
-  @lines.append(replace(edit @cold, []))
-}
-
-// Sets up the stack as start-up code might, and makes the program's first calls. With doubts, its
-// paths may disagree from the label that says so.
-fn Writer.start_up(edit self, has_doubts: Bool) {
-  if has_doubts and @rng.chance(0.2) {
-    @add("{roll} / set r1, 2 / blt r0, r1, paths_disagree99 / push r7 / paths_disagree99:")
-    @add("call f0 / set r0, -16 / and sp, sp, r0 / call f1 / halt")
-    return
-  }
-
-  if @rng.chance(0.2) { @add("move fp, sp") }
-  @add(match @rng.below(6) {
-    0 => "push r0 / set r0, -{8 << @rng.below(4)} / and sp, sp, r0"
-    1 => "{roll} / set r1, 4 / mul r0, r0, r1 / sub sp, sp, r0"
-    2 => "addi r0, sp, -64 / push r0 / set r0, 0 / pop sp"
-    3 => "set r0, -32768 / set r1, 65536 / mul r0, r0, r1 / addi sp, r0, -256"
-    4 => "move r1, sp / set r0, -16 / and sp, r1, r0"
-    else => "push r0"
-  })
-
-  @add("call f0 / call f1 / call f2 / halt")
-}
-
-type Mix =
-  | plain
-  | with_doubts  // Some functions have an unknown range.
-  | with_reuse   // Some are a `reusing_function`.
-
-// With doubts, the last function always has an unknown range: it calls nothing, and pushes a word
-// on one path only, with no frame register.
-fn generate(seed: u32, mix: Mix) -> Text {
-  has_doubts = mix is :with_doubts
-  var writer = Writer { rng: random.new(seed) }
-  writer.add("change_argument: store r7, [sp] / ret")
-  writer.add("die: trap / start: set r6, 2 / set r7, {seed % 1000}")
-  for i, register in saved_registers { writer.add("set {register.name}, {100 + i}") }
-  writer.start_up(has_doubts)
-  for number in 0..function_count {
-    match writer.rng.below(8) {
-      0 if has_doubts => writer.doubtful_function(number, :paths_disagree)
-      1 if has_doubts => writer.doubtful_function(number, :base_lost)
-      0..=2 if mix is :with_reuse => writer.reusing_function(number)
-      else => writer.function(number, mix)
-    }
-  }
-
-  writer.add("f{function_count}: {roll} / set r1, 2")
-  if has_doubts {
-    writer.add(
-      "blt r0, r1, paths_disagree / push r7 / paths_disagree: blt r0, r1, .b / pop r2 / .b:"
-    )
-  }
-
-  writer.add("ret")
-  writer.lines.join("\n")
-}
-
-// Why the instruction has to be unknown, going by the generator's labels and not by any analysis.
-fn doubt_at(symbols: [Symbol], address: u32) -> Reason? {
-  label = try symbols.last_where(symbol => symbol.address <= address)
-  Reason.from_name(label.name.trim_chars(digits))
-}
-
-const digits = ascii_set("0123456789")
-
-// A call in progress, with its registers as they were at the address.
-pub type Call { address: u32, registers: [u32; machine.register_count], doubt: Reason? }
-
-// `real` is the calls in progress, from the innermost.
-fn check_backtrace(found: Backtrace, real: [Call]) {
-  last = real.find_where(call => call.doubt is not none) else real.size - 1
+// The backtrace has every frame and saved register, as far as the first unknown range.
+fn check_backtrace(found: Backtrace, real: [RealFrame]) {
+  last = real.find_where(call => call.unknown is not none) else real.size - 1
   expect found.calls.size == last + 1
-  expect found.stop == real[last].doubt.map(reason => Stop.unknown(reason))
-  for depth, call in found.calls {
-    registers = real[depth].registers
-    expect call.address == real[depth].address and call.sp == registers[Int(Register.sp)]
-    expect saved_registers.all(register => call.get(register) == registers[Int(register)])
-  }
-}
-
-// Where the code doesn't show which word was freed, a backtrace may lack a register, and stop if it
-// needs that one. All that it does say has to be true.
-pub fn check_nothing_is_false(found: Backtrace, real: [Call]) {
-  if found.stop is some(stop) {
-    expect stop is :unknown(:return_lost) | :return_unavailable | :base_unavailable(_)
-  } else {
-    expect found.calls.size == real.size
-  }
-
-  for depth, call in found.calls {
-    registers = real[depth].registers
-    expect call.address == real[depth].address and call.sp == registers[Int(Register.sp)]
-    for register in saved_registers {
-      if call.get(register) is some(word) { expect word == registers[Int(register)] }
-    }
-  }
-}
-
-const max_steps = 600
-
-// Passes `check` each backtrace, and the calls that are really in progress.
-fn at_every_step(seed: u32, mix: Mix, detail: Detail, check: fn(Backtrace, [Call])) {
-  step_through(generate(seed, mix), detail, check)
-}
-
-pub fn step_through(source: Str, detail: Detail, check: fn(Backtrace, [Call])) {
-  program = build(source)
-  symbols = symbols_of(source)
-  packed = table_of(program, detail)
-  var running = Emulator(program), callers = List<Call>()
-  for _ in 0..max_steps {
-    doubt = doubt_at(symbols, running.pc)
-    current = Call { address: running.pc, registers: running.registers, doubt }
-    found = backtrace.walk(packed, running.dump(:out_of_steps))
-    check(found, (callers + [current]).reversed())
-
-    instruction = program.code[position_at(running.pc)]
-    if instruction.is_call() { callers.push(current) }
-    if instruction is :ret { callers.pop() }
-    running.step() catch stop {
-      expect stop == :ended
-      return
-    }
-  }
+  expect found.stop == real[last].unknown.map(reason => Stop.unknown(reason))
+  for depth, shown in found.calls { check_frame(shown, real[depth], saved_registers) }
 }
 
 test "at every instruction, the backtrace is the real chain of calls" (
   seed: u32,
-  has_doubts: Bool,
+  has_unknown_ranges: Bool,
 ) {
-  at_every_step(seed, if has_doubts { :with_doubts } else { :plain }, :full, check_backtrace)
+  mix: Mix = if has_unknown_ranges { :with_unknown_ranges } else { :plain }
+  step_through(generate(seed, mix), :full, check_backtrace)
 }
 
 test "no backtrace is false where a moving sp frees saved words" (seed: u32, detail: Detail) {
-  at_every_step(seed, :with_reuse, detail, check_nothing_is_false)
+  step_through(generate(seed, :with_reuse), detail, check_nothing_is_false)
 }
 
 // A change to the generator could otherwise leave the tests above with little to check.
 test "the programs reach deep chains, and each unknown range both at the crash and in a caller" {
   var endings = Set<(Stop?, Bool)>(), deepest = 0
   for seed in 0..u32(12) {
-    at_every_step(seed, :with_doubts, :full, (found, real) => {
+    step_through(generate(seed, :with_unknown_ranges), :full, (found, real) => {
       check_backtrace(found, real)
       endings.add((found.stop, found.calls.size > 1))
       deepest = max(deepest, found.calls.size)
@@ -380,23 +47,18 @@ test "the programs reach deep chains, and each unknown range both at the crash a
 
 // With a lean table, the backtrace is the real one as far as the first caller whose full rule needs
 // one of s0 to s4, or an fp that was kept there.
-fn check_lean_backtrace(found: Backtrace, real: [Call], full: Derived) {
+fn check_lean_backtrace(found: Backtrace, real: [RealFrame], full: Derived) {
   var known = copy Register.all[..]
   for depth, call in real {
-    shown = found.calls[depth]
-    expect shown.address == call.address and shown.sp == call.registers[Int(Register.sp)]
-    for register in saved_registers {
-      expect shown.get(register)
-        == if known.has(register) { call.registers[Int(register)] } else { none }
-    }
+    check_frame(found.calls[depth], call, known)
 
     stop: Stop? = match full.rule_at(position_at(call.address)) {
       :outermost(_) => none
       :unknown(reason) => :unknown(reason)
       :known(frame) if not known.has(frame.base.register) => :base_unavailable(frame.base.register)
-      :known(frame) if not is_found(frame.places[0], known) => :return_unavailable
+      :known(frame) if not can_recover(frame, :lr, known) => :return_unavailable
       :known(frame) => {
-        known = if is_found(frame.places[6], known) { [:sp, :fp] } else { [:sp] }
+        known = if can_recover(frame, :fp, known) { [:sp, :fp] } else { [:sp] }
         continue
       }
     }
@@ -409,15 +71,18 @@ fn check_lean_backtrace(found: Backtrace, real: [Call], full: Derived) {
   panic("no frame is outermost")
 }
 
-fn is_found(place: Place, known: [Register]) -> Bool {
+// Whether the stack or the known registers have what the wanted one held on entry to the frame.
+fn can_recover(frame: Frame, wanted: Register, known: [Register]) -> Bool {
+  place = frame.places[kept_registers.find(wanted) else panic("rules give no place for it")]
   place is :on_stack(_) or (place is :in_register(register) and known.has(register))
 }
 
 // Returns how each backtrace ended, and how many frames it had.
 fn check_lean_table(seed: u32, mix: Mix) -> Set<(Stop?, Int)> {
-  full = derive.derive(build(generate(seed, mix)))
+  source = generate(seed, mix)
+  full = derive.derive(build(source))
   var endings = Set<(Stop?, Int)>()
-  at_every_step(seed, mix, :lean, (found, real) => {
+  step_through(source, :lean, (found, real) => {
     check_lean_backtrace(found, real, full)
     endings.add((found.stop, found.calls.size))
   })
@@ -427,9 +92,9 @@ fn check_lean_table(seed: u32, mix: Mix) -> Set<(Stop?, Int)> {
 
 test "at every instruction, a lean table gives the real calls until one needs s0 to s4" (
   seed: u32,
-  has_doubts: Bool,
+  has_unknown_ranges: Bool,
 ) {
-  _ = check_lean_table(seed, if has_doubts { :with_doubts } else { :plain })
+  _ = check_lean_table(seed, if has_unknown_ranges { :with_unknown_ranges } else { :plain })
 }
 
 test "with lean tables, the programs reach deep chains, and callers that need s0 to s4" {

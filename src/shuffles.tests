@@ -2,9 +2,9 @@
 // spoil the copies that they don't need, within the calling convention and README.md's two limits.
 // Each is stopped at every instruction, and no frame or register may be false.
 import random { Rng }
-import ./every_step { check_nothing_is_false, step_through }
 import ./machine { Register, volatile_registers }
 import ./rule { Detail }
+import ./stepping { check_nothing_is_false, step_through }
 
 // The frame's words are numbered from the highest.
 const word_count = 6
