@@ -3,6 +3,7 @@ import codec
 import random
 import server/scenarios { CommandResult, read_file, read_file_bytes, run_command, write_file }
 import ./machine { Instruction }
+import ./rule { Detail }
 import ./samples { in_lines }
 
 const sample = """
@@ -22,19 +23,41 @@ const sample = """
     trap
   """
 
-fn with_sample(scene: fn()) {
-  scenarios.run(main, autostart: false, files: [("a.s", sample)], () => {
-    expect run_command("assemble a.s -o a.program --names a.names") == CommandResult {}
-    scene()
-  })
+fn with_machine(scene: fn()) { scenarios.run(main, autostart: false, scene) }
+
+// Writes NAME.s, and makes NAME.program and NAME.names from it.
+fn make_program(name: Str, source: Str, with_names: Bool = true) {
+  write_file("{name}.s", in_lines(source))
+  option = if with_names { "--names {name}.names" } else { "" }
+  expect run_command("assemble {name}.s -o {name}.program {option}") == CommandResult {}
 }
+
+// Also makes NAME.table, and NAME.dump from a run that crashes or uses up its steps.
+fn make_build(name: Str, source: Str, steps: Size? = none, with_names: Bool = true) {
+  make_program(name, source, with_names)
+  make_table(name, "{name}.table")
+  make_dump(name, "{name}.dump", steps)
+}
+
+fn make_table(name: Str, path: Str, detail: Detail = :full) {
+  option = if detail is :lean { "--lean" } else { "" }
+  expect run_command("derive {name}.program -o {path} {option}").exit_code == 0
+}
+
+fn make_dump(name: Str, path: Str, steps: Size? = none) {
+  option = steps.map(count => "--steps {count}") else ""
+  expect run_command("run {name}.program -o {path} {option}").exit_code == 0
+}
+
+fn contents_of(path: Str) -> List<u8> { read_file_bytes(path) else panic("there's no such file") }
 
 fn refused(message: Str) -> CommandResult {
   CommandResult { exit_code: 2, stderr: "unwind: {message}\n" }
 }
 
 test "assemble writes the names, and says where a mistake is" with scenarios {
-  with_sample(() => {
+  with_machine(() => {
+    make_program("a", sample)
     expect read_file("a.names")
       == "program 270f3cd52139262e\n0x00010000 start\n0x00010008 main\n0x0001001c check\n"
     write_file("b.s", "start:\n  push pc")
@@ -44,29 +67,31 @@ test "assemble writes the names, and says where a mistake is" with scenarios {
 }
 
 test "an output never overwrites an input" with scenarios {
-  with_sample(() => {
+  with_machine(() => {
+    make_program("a", sample)
     expect run_command("assemble a.s -o ./a.s") == refused("./a.s: writing it would overwrite a.s")
     expect read_file("a.s") == sample
   })
 }
 
 test "run writes a dump only if the program crashes or is stopped" with scenarios {
-  with_sample(() => {
+  with_machine(() => {
+    make_program("a", sample)
     expect run_command("run a.program -o a.dump")
       == CommandResult { stderr: "trap at 0x00010028\n" }
     expect run_command("run a.program -o a.dump --steps 2").stderr
       == "step limit reached at 0x0001000c\n"
     expect run_command("run a.dump -o b.dump") == refused("a.dump: it isn't a Tern program")
 
-    write_file("b.s", "start: halt")
-    expect run_command("assemble b.s -o b.program") == CommandResult {}
+    make_program("b", "start: halt")
     expect run_command("run b.program -o b.dump").stderr.contains("no dump")
     expect read_file("b.dump") is none
   })
 }
 
 test "list prints each instruction's rule" with scenarios {
-  with_sample(() => {
+  with_machine(() => {
+    make_program("a", sample)
     expect run_command("list a.program --names a.names").stdout == """
       start:
         0x00010000  call main                     base=sp+0 outermost
@@ -90,18 +115,18 @@ test "list prints each instruction's rule" with scenarios {
   })
 }
 
-fn with_table(scene: fn()) {
-  with_sample(() => {
+test "derive counts the rows, the bytes and the unknown instructions" with scenarios {
+  with_machine(() => {
+    make_program("a", sample)
     expect run_command("derive a.program -o a.table") == CommandResult {
       stderr: "11 instructions in 10 rows and 86 bytes\n3 unknown: no path leads here\n",
     }
-
-    scene()
   })
 }
 
 test "show prints a table's rows" with scenarios {
-  with_table(() => {
+  with_machine(() => {
+    make_build("a", sample)
     expect run_command("show a.table").stdout
       .starts_with("0x00010000-0x00010000  base=sp+0 outermost\n")
     expect run_command("show a.table --names a.names").stdout.ends_with(
@@ -112,7 +137,8 @@ test "show prints a table's rows" with scenarios {
 }
 
 test "lookup prints one rule" with scenarios {
-  with_table(() => {
+  with_machine(() => {
+    make_build("a", sample)
     expect run_command("lookup a.table 0x1000c")
       == CommandResult { stdout: "base=sp+4 return=[base-4]\n" }
     expect run_command("lookup a.table 0x1002c")
@@ -123,8 +149,8 @@ test "lookup prints one rule" with scenarios {
 }
 
 test "trace prints the chain of calls" with scenarios {
-  with_table(() => {
-    expect run_command("run a.program -o a.dump").exit_code == 0
+  with_machine(() => {
+    make_build("a", sample)
     expect run_command("trace a.table a.dump") == CommandResult {
       stdout: "trap at 0x00010028\n#0  0x00010028\n#1  0x00010010\n#2  0x00010000\n",
     }
@@ -142,17 +168,9 @@ test "trace prints the chain of calls" with scenarios {
   })
 }
 
-// Makes b.table and b.dump.
-fn crash_other(source: Str, run_options: Str = "") {
-  write_file("b.s", in_lines(source))
-  expect run_command("assemble b.s -o b.program").exit_code == 0
-  expect run_command("derive b.program -o b.table").exit_code == 0
-  expect run_command("run b.program -o b.dump {run_options}").exit_code == 0
-}
-
 test "a backtrace that stops early says why, and exits with 1" with scenarios {
-  with_sample(() => {
-    crash_other("start: call f / f: beq r0, r1, .a / push r0 / .a: trap")
+  with_machine(() => {
+    make_build("b", "start: call f / f: beq r0, r1, .a / push r0 / .a: trap")
     expect run_command("trace b.table b.dump") == CommandResult {
       exit_code: 1,
       stdout: "trap at 0x0001000c\n#0  0x0001000c\nstopped at #0: paths disagree about the frame\n",
@@ -161,8 +179,8 @@ test "a backtrace that stops early says why, and exits with 1" with scenarios {
 }
 
 test "recursion is folded" with scenarios {
-  with_sample(() => {
-    crash_other("start: call f / f: push lr / call f", "--steps 11")
+  with_machine(() => {
+    make_build("b", "start: call f / f: push lr / call f", steps: 11)
     expect run_command("trace b.table b.dump").stdout == """
       step limit reached at 0x00010004
       #0  0x00010004
@@ -175,8 +193,9 @@ test "recursion is folded" with scenarios {
 }
 
 test "trace refuses files that don't belong together" with scenarios {
-  with_table(() => {
-    crash_other("start: trap")
+  with_machine(() => {
+    make_build("a", sample)
+    make_build("b", "start: trap")
     expect run_command("trace a.table b.dump")
       == refused("b.dump: it isn't from the program that a.table describes")
     expect run_command("trace b.dump b.table") == refused("b.dump: it isn't a Tern unwind table")
@@ -196,7 +215,7 @@ const first_version = [
 ]
 
 test "an old table has to be derived again, and the other old files still open" with scenarios {
-  with_sample(() => {
+  with_machine(() => {
     for (name, hex) in first_version {
       write_file(name, codec.from_hex(hex) else panic("it's in hexadecimal"))
     }
@@ -208,7 +227,7 @@ test "an old table has to be derived again, and the other old files still open" 
     }
 
     expect run_command("list old.table") == refused("old.table: it isn't a Tern program")
-    expect run_command("derive old.program -o old.table").exit_code == 0
+    make_table("old", "old.table")
     expect run_command("trace old.table old.dump --names old.names")
       == CommandResult { stdout: "trap at 0x00010004\n#0  0x00010004  f\n#1  0x00010000  start\n" }
   })
@@ -223,8 +242,8 @@ const leaky = """
   """
 
 test "a call that has already returned isn't shown as a caller" with scenarios {
-  with_sample(() => {
-    crash_other(leaky)
+  with_machine(() => {
+    make_build("b", leaky)
     expect run_command("trace b.table b.dump") == CommandResult {
       exit_code: 1,
       stdout: """
@@ -239,8 +258,8 @@ test "a call that has already returned isn't shown as a caller" with scenarios {
 }
 
 test "a backtrace that reaches a start which aligns its stack is whole" with scenarios {
-  with_sample(() => {
-    crash_other("start: push r0 / set r0, -16 / and sp, sp, r0 / call main / halt / main: trap")
+  with_machine(() => {
+    make_build("b", "start: push r0 / set r0, -16 / and sp, sp, r0 / call main / halt / main: trap")
     expect run_command("trace b.table b.dump")
       == CommandResult { stdout: "trap at 0x00010014\n#0  0x00010014\n#1  0x0001000c\n" }
     expect run_command("lookup b.table 0x1000c").stdout == "outermost\n"
@@ -253,8 +272,11 @@ test "a backtrace that reaches a start which aligns its stack is whole" with sce
 }
 
 test "a backtrace that reaches a start whose base can't be recovered is whole" with scenarios {
-  with_sample(() => {
-    crash_other("start: move r1, sp / set r0, -16 / and sp, r1, r0 / call main / halt / main: trap")
+  with_machine(() => {
+    make_build(
+      "b",
+      "start: move r1, sp / set r0, -16 / and sp, r1, r0 / call main / halt / main: trap",
+    )
     expect run_command("lookup b.table 0x1000c").stdout == "base=r1+0 outermost\n"
     expect run_command("trace b.table b.dump")
       == CommandResult { stdout: "trap at 0x00010014\n#0  0x00010014\n#1  0x0001000c\n" }
@@ -262,17 +284,19 @@ test "a backtrace that reaches a start whose base can't be recovered is whole" w
 }
 
 test "one program with an aligned start, a callr, a tail jump and a leak" with scenarios {
-  with_sample(() => {
-    crash_other("""
-      start: push r0 / set r0, -16 / and sp, sp, r0 / call main / halt
-      main: push lr / addr r4, wrapper / callr r4 / call job / pop lr / ret
-      wrapper: jump work
-      job: push lr / call leak / call fail / pop lr / ret
-      work: set r1, 1 / ret
-      leak: beq r0, r1, .done / push lr / .done: ret
-      fail: trap
-      """)
-    expect run_command("assemble b.s -o b.program --names b.names") == CommandResult {}
+  with_machine(() => {
+    make_build(
+      "b",
+      """
+        start: push r0 / set r0, -16 / and sp, sp, r0 / call main / halt
+        main: push lr / addr r4, wrapper / callr r4 / call job / pop lr / ret
+        wrapper: jump work
+        job: push lr / call leak / call fail / pop lr / ret
+        work: set r1, 1 / ret
+        leak: beq r0, r1, .done / push lr / .done: ret
+        fail: trap
+        """,
+    )
     expect run_command("trace b.table b.dump --names b.names") == CommandResult {
       exit_code: 1,
       stdout: """
@@ -286,7 +310,7 @@ test "one program with an aligned start, a callr, a tail jump and a leak" with s
 
     expect run_command("lookup b.table 0x10038").stdout == "base=sp+4 return=[base-4]\n"
     expect run_command("lookup b.table 0x1000c").stdout == "outermost\n"
-    expect run_command("run b.program -o early.dump --steps 8").exit_code == 0
+    make_dump("b", "early.dump", steps: 8)
     expect run_command("trace b.table early.dump --names b.names") == CommandResult {
       stdout: """
         step limit reached at 0x00010044
@@ -310,18 +334,16 @@ fn with_pile(scene: fn()) {
     sloppy: push lr / beq r2, r3, .go / push r2 / .go: call tick / trap
     tick: addi r2, r2, -1 / ret
     """
-  scenarios.run(main, autostart: false, files: [("app.s", in_lines(source))], () => {
-    expect run_command("assemble app.s -o app.program --names app.names").exit_code == 0
-    expect run_command("derive app.program -o app.table").exit_code == 0
+  with_machine(() => {
+    make_program("app", source)
+    make_table("app", "app.table")
     for (name, steps) in [("a", 54), ("b", 33), ("c", 17)] {
-      expect run_command("run app.program -o {name}.dump --steps {steps}").exit_code == 0
+      make_dump("app", "{name}.dump", steps)
     }
 
     scene()
   })
 }
-
-fn contents_of(path: Str) -> List<u8> { read_file_bytes(path) else panic("there's no such file") }
 
 test "triage prints each group's first outline" with scenarios {
   with_pile(() => {
@@ -563,10 +585,11 @@ test "triage agrees with sorting traces by hand, in any order" (seed: u32) with 
   with_pile(() => {
     // For one step, each call spoils its saved return address, with a word that depends on its
     // depth.
-    crash_other(
+    make_build(
+      "b",
       "start: call f / f: push lr / addi r2, r2, 4 / add r1, sp, r0 / store r2, [r1] /"
         + "store lr, [r1] / call f",
-      "--steps 0",
+      steps: 0,
     )
 
     for i, input in inputs {
@@ -575,10 +598,7 @@ test "triage agrees with sorting traces by hand, in any order" (seed: u32) with 
         :junk => write_file(path, "junk")
         :table_of(is_app) =>
           write_file(path, contents_of(if is_app { "app.table" } else { "b.table" }))
-        :dump_of(is_app, steps) => {
-          source = if is_app { "app.program" } else { "b.program" }
-          expect run_command("run {source} -o {path} --steps {steps}").exit_code == 0
-        }
+        :dump_of(is_app, steps) => make_dump(if is_app { "app" } else { "b" }, path, steps)
       }
     }
 
@@ -598,9 +618,17 @@ fn with_both_kinds(scene: fn()) {
       ret / .bad: call fail
     fail: set s1, 7 / trap / halt
     """
-  scenarios.run(main, autostart: false, files: [("app.s", in_lines(source))], () => {
-    expect run_command("assemble app.s -o app.program --names app.names") == CommandResult {}
-    expect run_command("run app.program -o a.dump").exit_code == 0
+  with_machine(() => {
+    make_program("app", source)
+    make_table("app", "app.table", :lean)
+    make_table("app", "full.table")
+    make_dump("app", "a.dump")
+    scene()
+  })
+}
+
+test "a lean table has fewer rows and bytes" with scenarios {
+  with_both_kinds(() => {
     for (name, option, rows) in [("app.table", "--lean", 19), ("full.table", "", 23)] {
       result = run_command("derive app.program -o {name} {option}")
       size = contents_of(name).size
@@ -609,7 +637,7 @@ fn with_both_kinds(scene: fn()) {
       }
     }
 
-    scene()
+    expect contents_of("app.table").size < contents_of("full.table").size
   })
 }
 
@@ -702,19 +730,21 @@ test "without --lean, a table has the bytes that it always had" with scenarios {
     expect codec.from_hex(earlier_full_table) == contents_of("full.table")
     expect run_command("lookup full.table 0x10024").stdout
       == "base=fp+12 return=[base-4] s0=[base-8] fp=[base-12]\n"
-    expect contents_of("app.table").size < contents_of("full.table").size
   })
 }
 
 test "a lean table stops at a caller that needs one of s0 to s4, and says so" with scenarios {
-  with_sample(() => {
-    crash_other("""
-      start: call f
-      f: push lr / push s0 / move s0, sp / sub sp, sp, r0 / call g
-      g: push s0 / addi s0, s0, -4 / trap
-      """)
+  with_machine(() => {
+    make_build(
+      "b",
+      """
+        start: call f
+        f: push lr / push s0 / move s0, sp / sub sp, sp, r0 / call g
+        g: push s0 / addi s0, s0, -4 / trap
+        """,
+    )
     expect run_command("trace b.table b.dump").exit_code == 0
-    expect run_command("derive b.program -o b.table --lean").exit_code == 0
+    make_table("b", "b.table", :lean)
     expect run_command("trace b.table b.dump") == CommandResult {
       exit_code: 1,
       stdout: """
@@ -729,26 +759,17 @@ test "a lean table stops at a caller that needs one of s0 to s4, and says so" wi
 }
 
 test "names that are left from an earlier build are refused" with scenarios {
-  with_sample(() => {
-    write_file("b.s", "start: call mid\nhalt\nmid: trap")
-    expect run_command("assemble b.s -o b.program --names b.names") == CommandResult {}
-    crash_other("start: call g / halt / f: push lr / pop lr / ret / g: trap")
+  with_machine(() => {
+    make_program("b", "start: call mid / halt / mid: trap")
+    make_build("b", "start: call g / halt / f: push lr / pop lr / ret / g: trap", with_names: false)
     expect run_command("triage b.table b.dump") == refused("b.names: it's for another program")
   })
 }
 
-// Makes NAME.program and its names, dump and both kinds of table. Its one function is `in_NAME`.
-fn make_build(name: Str, code: [Instruction]) {
+// A program that crashes at once, in a function called `in_NAME`, and goes on with the code.
+fn source_with(name: Str, code: [Instruction]) -> Text {
   words = code.filter_map(it => machine.encode(it, 0)).map(word => "word {word}\n")
-  write_file("{name}.s", "start: in_{name}: trap\n{words.join("")}")
-  for command in [
-    "assemble {name}.s -o {name}.program --names {name}.names",
-    "derive {name}.program -o {name}.table",
-    "derive {name}.program -o lean/{name}.table --lean",
-    "run {name}.program -o {name}.dump",
-  ] {
-    expect run_command(command).exit_code == 0
-  }
+  "start: in_{name}: trap\n{words.join("")}"
 }
 
 // Each way to have a.program labeled, with the names that it reads.
@@ -773,9 +794,13 @@ test "the names that assemble writes label a program just if it's theirs" (
     if at < code.size { changed[at] = new } else { changed.push(new) }
   }
 
-  scenarios.run(main, autostart: false, files: [("lean/a.names", "")], () => {
-    make_build("a", code)
-    make_build("b", changed)
+  with_machine(() => {
+    write_file("lean/a.names", "")  // This makes the folder.
+    for (name, instructions) in [("a", code), ("b", changed)] {
+      make_build(name, source_with(name, instructions))
+      make_table(name, "lean/{name}.table", :lean)
+    }
+
     for (command, names_path) in labeling_commands {
       write_file(names_path, contents_of("b.names"))
       result = run_command(command)
@@ -789,17 +814,20 @@ test "the names that assemble writes label a program just if it's theirs" (
 }
 
 // `rec` runs three deep and then calls the function. `up` changes its argument.
-fn trace_under_recursion(function: Str, derive_option: Str) -> CommandResult {
-  crash_other("""
-    start: set r4, 3 / call rec / halt
-    rec: push lr / push fp / move fp, sp / sub sp, sp, r5
-      addi r4, r4, -1 / beq r4, r5, .leaf / call rec / jump .out
-    .leaf: call f
-    .out: move sp, fp / pop fp / pop lr / ret
-    up: load r0, [sp+0] / load r0, [r0+0] / store r0, [sp+0] / ret
-    f: {function}
-    """)
-  expect run_command("derive b.program -o b.table {derive_option}").exit_code == 0
+fn trace_under_recursion(function: Str, detail: Detail) -> CommandResult {
+  make_build(
+    "b",
+    """
+      start: set r4, 3 / call rec / halt
+      rec: push lr / push fp / move fp, sp / sub sp, sp, r5
+        addi r4, r4, -1 / beq r4, r5, .leaf / call rec / jump .out
+      .leaf: call f
+      .out: move sp, fp / pop fp / pop lr / ret
+      up: load r0, [sp+0] / load r0, [r0+0] / store r0, [sp+0] / ret
+      f: {function}
+      """,
+  )
+  make_table("b", "b.table", detail)
   run_command("trace b.table b.dump --registers")
 }
 
@@ -816,12 +844,12 @@ const lost_fp =
   "0x0001002c fp=? stopped at #1: the frame depends on fp, which can't be recovered, exit 1"
 
 test "a changed argument that's popped into fp doesn't hide the copy in s1" with scenarios {
-  with_sample(() => {
+  with_machine(() => {
     function = """
       push lr / push s1 / move s1, fp / push fp / call up / pop fp
       div r0, r0, r5 / move fp, s1 / pop s1 / pop lr / ret
       """
-    expect callers_in(trace_under_recursion(function, each("", "--lean")))
+    expect callers_in(trace_under_recursion(function, each(Detail.all)))
       == "0x0001002c fp=0x7fffffe8 0x00010024 fp=0x7ffffff0 0x00010024 fp=0x7ffffff8 "
         + "0x00010004 fp=0x0, exit 0"
     expect run_command("lookup b.table 0x10068").stdout.ends_with(" fp=s1\n")
@@ -829,18 +857,18 @@ test "a changed argument that's popped into fp doesn't hide the copy in s1" with
 }
 
 test "a changed argument that's popped into a scratch register isn't the save" with scenarios {
-  with_sample(() => {
+  with_machine(() => {
     function = """
       push lr / push s1 / move s1, sp / push fp / call up / pop r2
       sub sp, sp, r5 / push fp / set fp, 1 / div r0, r0, r5
       pop fp / move sp, s1 / pop s1 / pop lr / ret
       """
-    expect callers_in(trace_under_recursion(function, each("", "--lean"))) == lost_fp
+    expect callers_in(trace_under_recursion(function, each(Detail.all))) == lost_fp
   })
 }
 
 test "a word that's reused after fp was loaded back isn't the save" with scenarios {
-  with_sample(() => {
+  with_machine(() => {
     reuse = each(
       "add sp, sp, r5 / load fp, [sp+0] / load r2, [fp+0] / store r2, [sp+0]",
       "add r1, sp, r5 / load fp, [r1+0] / addi sp, r1, 4 / load r2, [fp+0] / push r2",
@@ -849,34 +877,36 @@ test "a word that's reused after fp was loaded back isn't the save" with scenari
       push s1 / move s1, sp / push fp / sub sp, sp, r5 / set fp, 1 / {reuse}
       div r0, r0, r5 / move sp, s1 / pop s1 / ret
       """
-    expect callers_in(trace_under_recursion(function, each("", "--lean"))) == lost_fp
+    expect callers_in(trace_under_recursion(function, each(Detail.all))) == lost_fp
   })
 }
 
 test "one chain through an ordinary function and each that leaves fp in doubt" with scenarios {
-  with_sample(() => {
-    crash_other("""
-      start: set s0, 7 / set s1, 8 / set r4, 3 / call rec / halt
-      rec: push lr / push fp / move fp, sp / sub sp, sp, r5 / addi r4, r4, -1 / beq r4, r5, .leaf
-        call rec / jump .out
-      .leaf: call ordinary
-      .out: move sp, fp / pop fp / pop lr / ret
-      ordinary: push lr / push fp / move fp, sp / push s0 / addi r0, r4, 16 / sub sp, sp, r0
-        addi s0, r4, 9 / store s0, [sp+0] / load r1, [sp+0] / call second / load s0, [fp-4]
-        move sp, fp / pop fp / pop lr / ret
-      second: push lr / push s1 / move s1, fp / push fp / call up / pop fp / call third
-        move fp, s1 / pop s1 / pop lr / ret
-      third: push lr / push s1 / move s1, sp / push fp / sub sp, sp, r5 / set fp, 1
-        add sp, sp, r5 / load fp, [sp+0] / load r2, [fp+0] / store r2, [sp+0] / call fourth
-        move sp, s1 / pop s1 / pop lr / ret
-      fourth: push lr / push s1 / move s1, sp / push fp / sub sp, sp, r5 / set fp, 1
-        add r1, sp, r5 / load fp, [r1+0] / addi sp, r1, 4 / load r2, [fp+0] / push r2
-        call fifth / move sp, s1 / pop s1 / pop lr / ret
-      fifth: push lr / push s1 / move s1, sp / push fp / call up / pop r2 / sub sp, sp, r5
-        push fp / set fp, 1 / div r0, r0, r5 / pop fp / move sp, s1 / pop s1 / pop lr / ret
-      up: load r0, [sp+0] / load r0, [r0+0] / store r0, [sp+0] / ret
-      """)
-    expect run_command("assemble b.s -o b.program --names b.names") == CommandResult {}
+  with_machine(() => {
+    make_build(
+      "b",
+      """
+        start: set s0, 7 / set s1, 8 / set r4, 3 / call rec / halt
+        rec: push lr / push fp / move fp, sp / sub sp, sp, r5 / addi r4, r4, -1 / beq r4, r5, .leaf
+          call rec / jump .out
+        .leaf: call ordinary
+        .out: move sp, fp / pop fp / pop lr / ret
+        ordinary: push lr / push fp / move fp, sp / push s0 / addi r0, r4, 16 / sub sp, sp, r0
+          addi s0, r4, 9 / store s0, [sp+0] / load r1, [sp+0] / call second / load s0, [fp-4]
+          move sp, fp / pop fp / pop lr / ret
+        second: push lr / push s1 / move s1, fp / push fp / call up / pop fp / call third
+          move fp, s1 / pop s1 / pop lr / ret
+        third: push lr / push s1 / move s1, sp / push fp / sub sp, sp, r5 / set fp, 1
+          add sp, sp, r5 / load fp, [sp+0] / load r2, [fp+0] / store r2, [sp+0] / call fourth
+          move sp, s1 / pop s1 / pop lr / ret
+        fourth: push lr / push s1 / move s1, sp / push fp / sub sp, sp, r5 / set fp, 1
+          add r1, sp, r5 / load fp, [r1+0] / addi sp, r1, 4 / load r2, [fp+0] / push r2
+          call fifth / move sp, s1 / pop s1 / pop lr / ret
+        fifth: push lr / push s1 / move s1, sp / push fp / call up / pop r2 / sub sp, sp, r5
+          push fp / set fp, 1 / div r0, r0, r5 / pop fp / move sp, s1 / pop s1 / pop lr / ret
+        up: load r0, [sp+0] / load r0, [r0+0] / store r0, [sp+0] / ret
+        """,
+    )
     expect run_command("trace b.table b.dump --names b.names --registers") == CommandResult {
       stdout: """
         division by zero at 0x00010150
