@@ -3,7 +3,7 @@ import ./emulator
 import ./rule { Detail }
 import ./samples { build, one_body, position_at, table_of }
 
-fn backtrace_of(source: Str, detail: Detail = :full) -> Backtrace {
+pub fn backtrace_of(source: Str, detail: Detail = :full) -> Backtrace {
   program = build(source)
   crash = emulator.run(program, 1000) else panic("it didn't crash")
   walk(table_of(program, detail), crash)
@@ -16,7 +16,7 @@ fn chain(source: Str, detail: Detail = :full) -> (List<Int>, Stop?) {
 }
 
 // Positions 0 and 1 are start's, and f begins at 2.
-fn chain_from(f: Str) -> (List<Int>, Stop?) { chain("start: call f / halt / f: {f}") }
+pub fn chain_from(f: Str) -> (List<Int>, Stop?) { chain("start: call f / halt / f: {f}") }
 
 test "a crash before, during and after a function's setup" {
   expect chain_from("trap") == ([2, 0], none)
@@ -75,15 +75,6 @@ test "it stops where a callee has lost what the caller's rule needs" {
   expect chain_from("move s0, lr / call g / g: set s0, 0 / trap") == ([5, 3], :return_unavailable)
   expect chain_from("push lr / move fp, sp / sub sp, sp, r0 / call g / g: set fp, 0 / trap")
     == ([7, 5], :base_unavailable(:fp))
-}
-
-test "a word that a moving sp has freed isn't trusted" {
-  found = backtrace_of("""
-    start: call f
-    f: push lr / move fp, sp / push s0 / sub sp, sp, r0 / pop s0 / call g
-    g: push lr / trap
-    """)
-  expect found.calls.size == 3 and found.calls[2].get(:s0) is none
 }
 
 test "an overwritten return address isn't followed, even to code" {
@@ -159,29 +150,6 @@ test "a word that a callee left on the stack doesn't become a frame" {
     == ([4], :unknown(:base_lost))
 }
 
-// `passes` gives its caller's fp as an argument, and `bump` changes that word.
-test "an argument that a callee changes isn't taken for a saved register" {
-  expect chain_from("""
-    push lr / call sized / trap
-    sized: push lr / push fp / move fp, sp / sub sp, sp, r0 / call passes / trap
-    passes: push lr / push fp / call bump / trap
-    bump: load r0, [sp] / addi r0, r0, 4 / store r0, [sp] / trap
-    """)
-    == ([18, 13, 9, 3, 0], none)
-}
-
-// `scoped` saves its caller's s0 around an array, and then uses that word for an argument.
-test "a word that a moving sp has freed and used again isn't taken for a saved register" {
-  expect chain_from("""
-    push lr / call sized / trap
-    sized: push lr / push s0 / move s0, sp / sub sp, sp, r0 / call scoped / trap
-    scoped: push lr / push fp / move fp, sp
-    push s0 / sub sp, sp, r0 / add sp, sp, r0 / pop s0
-    addi r1, s0, 4 / push r1 / trap
-    """)
-    == ([20, 9], :base_unavailable(:s0))
-}
-
 fn lean_chain(source: Str) -> (List<Int>, Stop?) { chain(source, :lean) }
 
 test "with a lean table, only the first frame has s0 to s4" {
@@ -200,40 +168,4 @@ test "with a lean table, only the first frame has s0 to s4" {
 test "with a lean table, a start whose base is in s0 ends the chain, whatever s0 holds now" {
   start = "start: move s0, sp / set r0, -16 / and sp, sp, r0 / call f"
   expect lean_chain("{start} / f: push s0 / set s0, 1 / trap") == ([6, 3], none)
-}
-
-// What the start's s0, which is 7, is said to be. `bump` changes the word at r1.
-fn start_s0(f: Str) -> u32? {
-  bump = "bump: load r0, [r1] / addi r0, r0, 1 / store r0, [r1] / ret"
-  backtrace_of("start: set s0, 7 / call f / halt / {bump} / f: {f}").calls[1].get(:s0)
-}
-
-test "a changed argument isn't taken for a save that's the fifth copy" {
-  expect start_s0("""
-    push lr / addi sp, sp, -20
-    store s0, [sp+0] / store s0, [sp+4] / store s0, [sp+8] / store s0, [sp+12]
-    store s0, [sp+16] / set s0, 1 / addi r1, sp, 12 / call bump / div r0, r0, r5
-    load s0, [sp+16] / addi sp, sp, 20 / pop lr / ret
-    """)
-    == 7
-}
-
-test "a changed argument isn't taken for a save whose word depends on the path" {
-  expect start_s0("""
-    push lr / addi sp, sp, -12 / beq r6, r5, .a / store s0, [sp+8] / jump .b
-    .a: store s0, [sp+4]
-    .b: store s0, [sp+0] / set s0, 1 / move r1, sp / call bump / div r0, r0, r5
-    load s0, [sp+4] / beq r6, r5, .c / load s0, [sp+8]
-    .c: addi sp, sp, 12 / pop lr / ret
-    """)
-    is none
-}
-
-test "a changed argument isn't taken for a save that was made through a pointer" {
-  expect start_s0("""
-    push lr / addi sp, sp, -8 / add r2, sp, r5 / store s0, [r2+4]
-    store s0, [sp+0] / set s0, 1 / move r1, sp / call bump / div r0, r0, r5
-    load s0, [sp+4] / addi sp, sp, 8 / pop lr / ret
-    """)
-    is none
 }

@@ -19,11 +19,11 @@ fn lines_of(function: Str, detail: Detail = :full) -> List<Line> {
 
 fn rules_of(function: Str) -> List<Text> { lines_of(function).map(line => line.rule) }
 
-fn rule_after(code: Str, detail: Detail = :full) -> Text {
+pub fn rule_after(code: Str, detail: Detail = :full) -> Text {
   lines_of("{code} / trap", detail).last()?.rule else panic("there's a trap")
 }
 
-fn rule_at_last_call(function: Str) -> Text {
+pub fn rule_at_last_call(function: Str) -> Text {
   lines_of(function).last_where(line => line.instruction.is_call())?.rule
     else panic("it has no call")
 }
@@ -73,16 +73,6 @@ test "a second copy serves once the first is gone" {
   expect rule_after("push lr / push lr / call g / store r0, [sp+4]") == "base=sp+8 return=[base-8]"
 }
 
-test "a register that outlasts calls comes before a word, unless it was loaded from a spare one" {
-  expect rule_after("push lr / push s0 / call g") == "base=sp+8 return=[base-4]"
-  expect rule_after("push s0 / move s0, lr / push s0 / call g / pop s1")
-    == "base=sp+4 return=s0 s0=[base-4] s1=?"
-
-  fetch = each("pop s0", "pop r0 / move s0, r0", "pop r0 / beq r0, r1, .a / move s0, r0 / .a:")
-  expect rule_after("push lr / push s0 / push s0 / call g / {fetch}")
-    == "base=sp+8 return=[base-4] s0=[base-8]"
-}
-
 test "where paths meet, only the places that they share are kept" {
   either =
     "addi sp, sp, -8 / beq r0, r1, .a / store lr, [sp] / jump .b / .a: store lr, [sp+4] / .b:"
@@ -110,51 +100,6 @@ test "a frame register settles a dispute, even when one path is laid out after t
   expect rules[8] == "base=sp+8 return=[base-4] fp=[base-8]"
 }
 
-test "a moving sp only frees the word of a register that may have been loaded back" {
-  moving = "push lr / push fp / move fp, sp / push s0 / set s0, 0 / sub sp, sp, r0"
-  kept = each(
-    "add sp, sp, r0 / push r1",
-    "load s0, [sp+4]",
-    "load s0, [r1] / add sp, sp, r0",
-    "push lr / push r1 / call g / pop s0 / pop lr / add sp, sp, r0",
-    "addi sp, sp, -8 / load s0, [sp+4] / addi sp, sp, 8 / add sp, sp, r0",
-  )
-  expect rule_after("{moving} / {kept}") == "base=fp+8 return=[base-4] s0=[base-12] fp=[base-8]"
-
-  freed = each(
-    "add sp, sp, r0 / pop s0",
-    "load s0, [sp+4] / add sp, sp, r0",
-    "load s0, [fp-4] / add sp, sp, r0 / set s0, 0",
-    "beq r0, r1, .a / push r1 / .a: pop s0",
-    "load r1, [fp-4] / store r1, [fp-8] / call g / load r1, [fp-8] / pop s0",
-  )
-  expect rule_after("{moving} / {freed}") == "base=fp+8 return=[base-4] s0=? fp=[base-8]"
-}
-
-test "a load through a pointer costs a register, unless the code shows that it's still saved" {
-  setup = "push lr / push fp / move fp, sp / push s0 / sub sp, sp, r0"
-  teardown = "move sp, fp / pop fp / pop lr / ret"
-  saved = "base=fp+8 return=[base-4] s0=[base-12] fp=[base-8]"
-  lost = "base=fp+8 return=[base-4] s0=? fp=[base-8]"
-
-  load = each("load s0, [sp+4] / push r1", "add r1, sp, r2 / load s0, [r1]", "load s0, [r1]")
-  expect rule_at_last_call("{setup} / {load} / call g / load s0, [fp-4] / {teardown}") == saved
-  expect rule_at_last_call("{setup} / {load} / call g / add sp, sp, r3 / pop s0 / {teardown}")
-    == lost
-
-  // Code that can't return keeps what was shown before it, and can load through an argument.
-  returns = "beq r0, r1, .bad / load s0, [fp-4] / {teardown}"
-  expect rule_at_last_call("{setup} / {load} / {returns} / .bad: call g / trap") == saved
-  expect rule_at_last_call("{setup} / {load} / call g / trap")
-    == if load == "load s0, [r1]" { saved } else { lost }
-}
-
-test "a function that reads its own return address keeps it" {
-  ending = each("pop lr / ret", "trap")
-  expect rule_at_last_call("push lr / load lr, [sp] / call g / store r0, [r1] / call g / {ending}")
-    == "base=sp+4 return=[base-4]"
-}
-
 test "the function after a call that never returns keeps its own rule" {
   expect rule_after("jump go / die: trap / go: push lr / addr r0, next / call die / next:")
     == "base=sp+0 return=lr"
@@ -174,18 +119,6 @@ test "a start with no base is outermost, unless it's also called or its paths di
   expect derive(build("start: {align} / addr r0, start")).rule_at(2) == :unknown(:base_lost)
   expect derive(build("start: beq r0, r1, .a / push r0 / .a: {align} / halt")).rule_at(4)
     == :unknown(:paths_disagree)
-}
-
-test "only four saved copies of a register are remembered" {
-  four = "push lr / push lr / push lr / push lr"
-  three_gone = "store r0, [sp+12] / store r0, [sp+8] / store r0, [sp+4]"
-  expect rule_after("{four} / call g / {three_gone}") == "base=sp+16 return=[base-16]"
-
-  // With a fifth, the highest is only relied on if the register is seen to be restored from it.
-  five = "push lr / {four} / call g"
-  expect rule_at_last_call("{five} / addi sp, sp, 16 / pop lr / ret")
-    == "base=sp+20 return=[base-4]"
-  expect rule_after(five).starts_with("unknown")
 }
 
 test "a lean rule keeps the base, the return address and fp, even if they're in s0 to s4" {

@@ -23,7 +23,7 @@ const sample = """
     trap
   """
 
-fn with_machine(scene: fn()) { scenarios.run(main, autostart: false, scene) }
+pub fn with_machine(scene: fn()) { scenarios.run(main, autostart: false, scene) }
 
 // Writes NAME.s, and makes NAME.program and NAME.names from it.
 fn make_program(name: Str, source: Str, with_names: Bool = true) {
@@ -33,13 +33,13 @@ fn make_program(name: Str, source: Str, with_names: Bool = true) {
 }
 
 // Also makes NAME.table, and NAME.dump from a run that crashes or uses up its steps.
-fn make_build(name: Str, source: Str, steps: Size? = none, with_names: Bool = true) {
+pub fn make_build(name: Str, source: Str, steps: Size? = none, with_names: Bool = true) {
   make_program(name, source, with_names)
   make_table(name, "{name}.table")
   make_dump(name, "{name}.dump", steps)
 }
 
-fn make_table(name: Str, path: Str, detail: Detail = :full) {
+pub fn make_table(name: Str, path: Str, detail: Detail = :full) {
   option = if detail is :lean { "--lean" } else { "" }
   expect run_command("derive {name}.program -o {path} {option}").exit_code == 0
 }
@@ -809,148 +809,6 @@ test "the names that assemble writes label a program just if it's theirs" (
       } else {
         expect result == refused("{names_path}: it's for another program")
       }
-    }
-  })
-}
-
-// `rec` runs three deep and then calls the function. `up` changes its argument.
-fn trace_under_recursion(function: Str, detail: Detail) -> CommandResult {
-  make_build(
-    "b",
-    """
-      start: set r4, 3 / call rec / halt
-      rec: push lr / push fp / move fp, sp / sub sp, sp, r5
-        addi r4, r4, -1 / beq r4, r5, .leaf / call rec / jump .out
-      .leaf: call f
-      .out: move sp, fp / pop fp / pop lr / ret
-      up: load r0, [sp+0] / load r0, [r0+0] / store r0, [sp+0] / ret
-      f: {function}
-      """,
-  )
-  make_table("b", "b.table", detail)
-  run_command("trace b.table b.dump --registers")
-}
-
-// Each caller's address and fp, and any line that says why the backtrace stopped.
-fn callers_in(result: CommandResult) -> Text {
-  words = result.stdout.lines()[3..].map(line => {
-    if line.starts_with("stopped") { line } else { line.words().get(1) else "" }
-  })
-
-  "{words.join(" ")}, exit {result.exit_code}"
-}
-
-const lost_fp =
-  "0x0001002c fp=? stopped at #1: the frame depends on fp, which can't be recovered, exit 1"
-
-test "a changed argument that's popped into fp doesn't hide the copy in s1" with scenarios {
-  with_machine(() => {
-    function = """
-      push lr / push s1 / move s1, fp / push fp / call up / pop fp
-      div r0, r0, r5 / move fp, s1 / pop s1 / pop lr / ret
-      """
-    expect callers_in(trace_under_recursion(function, each(Detail.all)))
-      == "0x0001002c fp=0x7fffffe8 0x00010024 fp=0x7ffffff0 0x00010024 fp=0x7ffffff8 "
-        + "0x00010004 fp=0x0, exit 0"
-    expect run_command("lookup b.table 0x10068").stdout.ends_with(" fp=s1\n")
-  })
-}
-
-test "a changed argument that's popped into a scratch register isn't the save" with scenarios {
-  with_machine(() => {
-    function = """
-      push lr / push s1 / move s1, sp / push fp / call up / pop r2
-      sub sp, sp, r5 / push fp / set fp, 1 / div r0, r0, r5
-      pop fp / move sp, s1 / pop s1 / pop lr / ret
-      """
-    expect callers_in(trace_under_recursion(function, each(Detail.all))) == lost_fp
-  })
-}
-
-test "a word that's reused after fp was loaded back isn't the save" with scenarios {
-  with_machine(() => {
-    reuse = each(
-      "add sp, sp, r5 / load fp, [sp+0] / load r2, [fp+0] / store r2, [sp+0]",
-      "add r1, sp, r5 / load fp, [r1+0] / addi sp, r1, 4 / load r2, [fp+0] / push r2",
-    )
-    function = """
-      push s1 / move s1, sp / push fp / sub sp, sp, r5 / set fp, 1 / {reuse}
-      div r0, r0, r5 / move sp, s1 / pop s1 / ret
-      """
-    expect callers_in(trace_under_recursion(function, each(Detail.all))) == lost_fp
-  })
-}
-
-test "one chain through an ordinary function and each that leaves fp in doubt" with scenarios {
-  with_machine(() => {
-    make_build(
-      "b",
-      """
-        start: set s0, 7 / set s1, 8 / set r4, 3 / call rec / halt
-        rec: push lr / push fp / move fp, sp / sub sp, sp, r5 / addi r4, r4, -1 / beq r4, r5, .leaf
-          call rec / jump .out
-        .leaf: call ordinary
-        .out: move sp, fp / pop fp / pop lr / ret
-        ordinary: push lr / push fp / move fp, sp / push s0 / addi r0, r4, 16 / sub sp, sp, r0
-          addi s0, r4, 9 / store s0, [sp+0] / load r1, [sp+0] / call second / load s0, [fp-4]
-          move sp, fp / pop fp / pop lr / ret
-        second: push lr / push s1 / move s1, fp / push fp / call up / pop fp / call third
-          move fp, s1 / pop s1 / pop lr / ret
-        third: push lr / push s1 / move s1, sp / push fp / sub sp, sp, r5 / set fp, 1
-          add sp, sp, r5 / load fp, [sp+0] / load r2, [fp+0] / store r2, [sp+0] / call fourth
-          move sp, s1 / pop s1 / pop lr / ret
-        fourth: push lr / push s1 / move s1, sp / push fp / sub sp, sp, r5 / set fp, 1
-          add r1, sp, r5 / load fp, [r1+0] / addi sp, r1, 4 / load r2, [fp+0] / push r2
-          call fifth / move sp, s1 / pop s1 / pop lr / ret
-        fifth: push lr / push s1 / move s1, sp / push fp / call up / pop r2 / sub sp, sp, r5
-          push fp / set fp, 1 / div r0, r0, r5 / pop fp / move sp, s1 / pop s1 / pop lr / ret
-        up: load r0, [sp+0] / load r0, [r0+0] / store r0, [sp+0] / ret
-        """,
-    )
-    expect run_command("trace b.table b.dump --names b.names --registers") == CommandResult {
-      stdout: """
-        division by zero at 0x00010150
-        #0  0x00010150  fifth+0x24
-            sp=0x7fffffa0 fp=0x1 s0=0x9 s1=0x7fffffa4 s2=0x0 s3=0x0 s4=0x0
-        #1  0x00010118  fourth+0x2c
-            sp=0x7fffffac fp=? s0=0x9 s1=0x7fffffb0 s2=0x0 s3=0x0 s4=0x0
-        #2  0x000100d8  third+0x28
-            sp=0x7fffffb8 fp=? s0=0x9 s1=0x7fffffbc s2=0x0 s3=0x0 s4=0x0
-        #3  0x0001009c  second+0x18
-            sp=0x7fffffc4 fp=? s0=0x9 s1=0x7fffffe0 s2=0x0 s3=0x0 s4=0x0
-        #4  0x0001006c  ordinary+0x24
-            sp=0x7fffffcc fp=0x7fffffe0 s0=0x9 s1=0x8 s2=0x0 s3=0x0 s4=0x0
-        #5  0x00010034  rec+0x20
-            sp=0x7fffffe8 fp=0x7fffffe8 s0=0x7 s1=0x8 s2=0x0 s3=0x0 s4=0x0
-        #6  0x0001002c  rec+0x18
-            sp=0x7ffffff0 fp=0x7ffffff0 s0=0x7 s1=0x8 s2=0x0 s3=0x0 s4=0x0
-        #7  0x0001002c  rec+0x18
-            sp=0x7ffffff8 fp=0x7ffffff8 s0=0x7 s1=0x8 s2=0x0 s3=0x0 s4=0x0
-        #8  0x0001000c  start+0xc
-            sp=0x80000000 fp=0x0 s0=0x7 s1=0x8 s2=0x0 s3=0x0 s4=0x0
-
-        """,
-    }
-
-    expect run_command("lookup b.table 0x1009c").stdout
-      == "base=sp+8 return=[base-4] s1=[base-8] fp=s1\n"
-
-    // Names that don't say what they're for are used as they are.
-    write_file("hand.names", "0x00010000 boot\n0x00010014 walk\n0x00010048 helpers\n")
-    expect run_command("trace b.table b.dump --names hand.names") == CommandResult {
-      stdout: """
-        division by zero at 0x00010150
-        #0  0x00010150  helpers+0x108
-        #1  0x00010118  helpers+0xd0
-        #2  0x000100d8  helpers+0x90
-        #3  0x0001009c  helpers+0x54
-        #4  0x0001006c  helpers+0x24
-        #5  0x00010034  walk+0x20
-        #6  0x0001002c  walk+0x18
-        #7  0x0001002c  walk+0x18
-        #8  0x0001000c  boot+0xc
-
-        """,
     }
   })
 }
