@@ -4,7 +4,7 @@
 import server/scenarios { CommandResult, run_command, write_file }
 import ./backtrace { backtrace_of, chain_from }
 import ./derive { rule_after, rule_at_last_call }
-import ./main { make_build, make_table, with_machine }
+import ./main { make_build, make_dump, make_table, with_machine }
 import ./rule { Detail }
 
 // What the start's s0, which is 7, is said to be. `bump` changes the word at r1.
@@ -204,10 +204,124 @@ test "a load through a pointer costs a register, unless the code shows that it's
     == if load == "load s0, [r1]" { saved } else { lost }
 }
 
+test "a restore only counts if the register is seen in place at every return of the body" {
+  function = "push lr / push s0 / or r1, sp, sp / load s0, [r1] / call g / pop s0 / pop lr / jump h"
+  h = "h: push s0 / set s0, 1"
+  unknown = "beq r0, r1, .a / push r0 / .a: beq r0, r1, .b / pop r2 / .b:"
+  expect rule_at_last_call("{function} / {h} / pop s0 / ret")
+    == "base=sp+8 return=[base-4] s0=[base-8]"
+  expect rule_at_last_call("{function} / {h} / {unknown} / pop s0 / ret")
+    == "base=sp+8 return=[base-4] s0=?"
+}
+
 test "a function that reads its own return address keeps it" {
   ending = each("pop lr / ret", "trap")
   expect rule_at_last_call("push lr / load lr, [sp] / call g / store r0, [r1] / call g / {ending}")
     == "base=sp+4 return=[base-4]"
+}
+
+// `walk` restores s0. `die` and `serve` never return, and only `die` loads through an argument.
+test "a load through a pointer, in code that returns and in code that doesn't" with scenarios {
+  source = """
+    start: set r4, 6 / set s0, 7 / call walk / halt
+    walk: push lr / push s0 / or r1, sp, sp / load s0, [r1+4] / addi r4, r4, -1
+      beq r4, r5, .last / call walk / jump .out / .last: call check / .out: pop s0 / pop lr / ret
+    check: push lr / beq r4, r5, .bad / blt r4, r5, .odd / pop lr / ret
+      .odd: call serve / .bad: move r0, sp / call die
+    die: push lr / push s0 / load s0, [r0+0] / call fail
+    serve: push lr / push s0 / .next: call fetch / load s0, [r0+0] / call fetch / jump .next
+    fetch: move r0, sp / ret
+    fail: trap / ret
+    """
+  with_machine(() => {
+    make_build("app", source)
+    make_dump("app", "a.dump")
+    expect run_command("list app.program --names app.names") == CommandResult {
+      stdout: """
+        start:
+          0x00010000  set r4, 6                     base=sp+0 outermost
+          0x00010004  set s0, 7                     base=sp+0 outermost
+          0x00010008  call walk                     base=sp+0 outermost
+          0x0001000c  halt                          base=sp+0 outermost
+        walk:
+          0x00010010  push lr                       base=sp+0 return=lr
+          0x00010014  push s0                       base=sp+4 return=[base-4]
+          0x00010018  or r1, sp, sp                 base=sp+8 return=[base-4]
+          0x0001001c  load s0, [r1+4]               base=sp+8 return=[base-4]
+          0x00010020  addi r4, r4, -1               base=sp+8 return=[base-4] s0=[base-8]
+          0x00010024  beq r4, r5, 0x00010030        base=sp+8 return=[base-4] s0=[base-8]
+          0x00010028  call walk                     base=sp+8 return=[base-4] s0=[base-8]
+          0x0001002c  jump 0x00010034               base=sp+8 return=[base-4] s0=[base-8]
+          0x00010030  call check                    base=sp+8 return=[base-4] s0=[base-8]
+          0x00010034  pop s0                        base=sp+8 return=[base-4] s0=[base-8]
+          0x00010038  pop lr                        base=sp+4 return=[base-4]
+          0x0001003c  ret                           base=sp+0 return=lr
+        check:
+          0x00010040  push lr                       base=sp+0 return=lr
+          0x00010044  beq r4, r5, 0x00010058        base=sp+4 return=[base-4]
+          0x00010048  blt r4, r5, 0x00010054        base=sp+4 return=[base-4]
+          0x0001004c  pop lr                        base=sp+4 return=[base-4]
+          0x00010050  ret                           base=sp+0 return=lr
+          0x00010054  call serve                    base=sp+4 return=[base-4]
+          0x00010058  move r0, sp                   base=sp+4 return=[base-4]
+          0x0001005c  call die                      base=sp+4 return=[base-4]
+        die:
+          0x00010060  push lr                       base=sp+0 return=lr
+          0x00010064  push s0                       base=sp+4 return=[base-4]
+          0x00010068  load s0, [r0+0]               base=sp+8 return=[base-4]
+          0x0001006c  call fail                     base=sp+8 return=[base-4] s0=[base-8]
+        serve:
+          0x00010070  push lr                       base=sp+0 return=lr
+          0x00010074  push s0                       base=sp+4 return=[base-4]
+          0x00010078  call fetch                    base=sp+8 return=[base-4] s0=?
+          0x0001007c  load s0, [r0+0]               base=sp+8 return=[base-4] s0=?
+          0x00010080  call fetch                    base=sp+8 return=[base-4] s0=?
+          0x00010084  jump 0x00010078               base=sp+8 return=[base-4] s0=?
+        fetch:
+          0x00010088  move r0, sp                   base=sp+0 return=lr
+          0x0001008c  ret                           base=sp+0 return=lr
+        fail:
+          0x00010090  trap                          base=sp+0 return=lr
+          0x00010094  ret                           unknown: no path leads here
+
+        """,
+    }
+
+    expect run_command("trace app.table a.dump --names app.names") == CommandResult {
+      stdout: """
+        trap at 0x00010090
+        #0  0x00010090  fail
+        #1  0x0001006c  die+0xc
+        #2  0x0001005c  check+0x1c
+        #3  0x00010030  walk+0x20
+        #4  0x00010028  walk+0x18
+            ... the same, 4 more times
+        #9  0x00010008  start+0x8
+
+        """,
+    }
+
+    expect run_command("triage app.table a.dump ./a.dump ././a.dump ./././a.dump --all")
+      == CommandResult {
+        stdout: """
+          4 dumps of app.table: trap
+          #0  0x00010090  fail
+          #1  0x0001006c  die+0xc
+          #2  0x0001005c  check+0x1c
+          #3  0x00010030  walk+0x20
+          #4  0x00010028  walk+0x18
+              ... 4 repeated frames
+          #9  0x00010008  start+0x8
+          in ./././a.dump
+          in ././a.dump
+          in ./a.dump
+          in a.dump
+
+          4 dumps in 1 group, 0 files skipped
+
+          """,
+      }
+  })
 }
 
 test "one chain through an ordinary function and each that may have changed its save of fp"

@@ -62,6 +62,8 @@ test "assemble writes the names, and says where a mistake is" with scenarios {
       == "program 270f3cd52139262e\n0x00010000 start\n0x00010008 main\n0x0001001c check\n"
     write_file("b.s", "start:\n  push pc")
     expect run_command("assemble b.s -o b") == refused("b.s: line 2: expected a register")
+    write_file("b.s", in_lines("start: call f / f: jump .out / g: .out: ret"))
+    expect run_command("assemble b.s -o b") == refused("b.s: line 2: there's no such label")
     expect run_command("assemble c.s -o c") == refused("c.s: no such file or folder")
   })
 }
@@ -71,6 +73,8 @@ test "an output never overwrites an input" with scenarios {
     make_program("a", sample)
     expect run_command("assemble a.s -o ./a.s") == refused("./a.s: writing it would overwrite a.s")
     expect read_file("a.s") == sample
+    expect run_command("derive a.program -o a.program")
+      == refused("a.program: writing it would overwrite a.program")
   })
 }
 
