@@ -3,22 +3,15 @@
 import ./flow { Facts }
 import ./layout { Layout }
 import ./machine { Instruction, Register }
-import ./rule { Frame, Place, Rule, kept_count, kept_registers, return_address }
+import ./register_sets { Kept, Registers, bit, outlasts_calls, own_bit }
+import ./rule { kept_count, kept_registers }
 import ./semantics { State, Step }
-
-// An index into kept_registers.
-type Kept = u8 where it < kept_count
-
-// A set of registers, with a bit for each.
-pub type Registers = u16
-
-pub const all_registers: Registers = 0xffff
 
 // What lies ahead of an instruction. A register is *restored* if the instruction can lead to a
 // `ret`, and the register is known to be in place at every `ret` of its body.
 pub data Outlook { can_return: Bool, restored: Registers }
 
-type Save { kept: Kept, offset: i32 }
+pub data Save { kept: Kept, offset: i32 }
 
 // Real code saves a register once or twice. Only listing the highest copies keeps the work in
 // proportion to the program's size.
@@ -38,14 +31,14 @@ const max_pushed = 8
 // While sp is *moving*, or at no fixed distance from the frame, the code doesn't show which words
 // are freed.
 pub type Copies {
-  holders: [Registers; kept_count],
-  saves: List<Save>,  // From the highest offset down.
+  pub readonly holders: [Registers; kept_count],
+  pub readonly saves: List<Save>,  // From the highest offset down.
   doubted: Registers,  // The kept registers whose words may have been changed, as spare copies.
   pub readonly unlisted: Registers,  // Those whose values may be kept somewhere unlisted.
   reloaded: Registers,  // The kept registers that may have been loaded back since they were saved.
   pushed: u8,  // So many words from a moving sp up were pushed through it, and aren't saves.
   given: Registers,  // The registers that were worked out from just arguments and constants.
-  is_outermost: Bool,
+  pub readonly is_outermost: Bool,
 }
 
 spec fn Copies.is_in_order(self) -> Bool {
@@ -55,7 +48,7 @@ spec fn Copies.is_in_order(self) -> Bool {
 }
 
 // Whether each register and word that's listed really has what it's said to.
-spec fn Copies.describes(self, state: State, entry: State) -> Bool {
+pub spec fn Copies.describes(self, state: State, entry: State) -> Bool {
   (every kept in 0..kept_count {
     every register: Register {
       if @holds(kept, register) { state.get(register) == entry.get(kept_registers[kept]) }
@@ -95,11 +88,6 @@ pub fn Copies.on_entry(is_outermost: Bool) -> Copies {
     is_outermost,
   }
 }
-
-fn bit(register: Register) -> Registers { u16(1) << Int(register) }
-fn own_bit(kept: Kept) -> Registers { bit(kept_registers[kept]) }
-
-const outlasts_calls: Registers = ~u16(machine.volatile_registers.sum(bit))
 
 pub Copies is Facts {
   spec fn implies(self, other: Copies) -> Bool {
@@ -177,7 +165,7 @@ fn Copies.kept_differently(self, other: Copies) -> Registers {
   different
 }
 
-spec fn Copies.holds(self, kept: Int, register: Register) -> Bool {
+pub spec fn Copies.holds(self, kept: Int, register: Register) -> Bool {
   0 <= kept < kept_count and (@holders[kept] >> Int(register)) & 1 == 1
 }
 
@@ -424,7 +412,7 @@ fn Copies.load(edit self, register: Register, accessed: i32?) {
   @put(register, if is_copy { kept } else { none })
 }
 
-fn Copies.highest_save(self, kept: Kept) -> i32? {
+pub fn Copies.highest_save(self, kept: Kept) -> i32? {
   @saves.first_where(save => save.kept == kept)?.offset
 }
 
@@ -484,96 +472,10 @@ fn Copies.store_unplaced(edit self, value: Kept?, is_push: Bool) {
 
 // The kept registers whose words this instruction's rule can't rely on. A call's rule is also used
 // while its callee runs. Anywhere else, a register is safer than such a word even if it's restored.
-fn Copies.unreliable(self, instruction: Instruction, restored: Registers) -> Registers {
+pub fn Copies.unreliable(self, instruction: Instruction, restored: Registers) -> Registers {
   claim result & @unlisted == result
 
   if @unlisted == 0 { return 0 }
   if instruction.is_call() { return @unlisted & ~restored }
   @unlisted & @doubted & (~restored | @in_registers())
-}
-
-pub fn Copies.rule(self, instruction: Instruction, layout: Layout, ahead: Outlook) -> Rule {
-  // An instruction with no base is unknown, unless it's outermost and its paths don't disagree.
-  claim if layout.anchor is :missing(reason) {
-    result
-      == if @is_outermost and reason is :base_lost { :outermost(none) } else { :unknown(reason) }
-  }
-
-  claim if result is :known(frame) { layout.anchor == :found(frame.base) }
-
-  // Each place in the rule really has its register's value from the function's entry.
-  claim every run: Step {
-    if result is :known(frame) and @describes(run.before, run.entry) {
-      every kept in 0..kept_count {
-        wanted = run.entry.get(kept_registers[kept])
-        match frame.places[kept] {
-          :in_register(register) => run.before.get(register) == wanted
-          :on_stack(offset) => run.before.word(run.entry.base_plus(offset)) == wanted
-          :lost => kept != return_address
-        }
-      }
-    }
-  }
-
-  // An instruction that has a base is only unknown if the return address has no place.
-  claim if layout.anchor is :found(base) {
-    if @is_outermost {
-      result == :outermost(base)
-    } else if @has_no_place(return_address, @unreliable(instruction, ahead.restored)) {
-      result == :unknown(:return_lost)
-    } else {
-      result is :known(_)
-    }
-  }
-
-  base = match layout.anchor {
-    :found(base) => base
-    :missing(:base_lost) if @is_outermost => return :outermost(none)
-    :missing(reason) => return :unknown(reason)
-  }
-
-  if @is_outermost { return :outermost(base) }
-
-  var places = [Place.lost; kept_count]
-  unreliable = @unreliable(instruction, ahead.restored)
-  for kept in 0..kept_count { places[kept] = @best_place(u8(kept), unreliable) }
-  if places[return_address] is :lost { return :unknown(:return_lost) }
-  :known(Frame { base, places })
-}
-
-spec fn Copies.has_no_place(self, kept: Kept, unreliable: Registers) -> Bool {
-  @holders[kept] == 0 and (unreliable & own_bit(kept) != 0 or @saves.all(save => save.kept != kept))
-}
-
-fn Copies.best_place(self, kept: Kept, unreliable: Registers) -> Place {
-  claim @lists(kept, result)
-  claim (result is :lost) == @has_no_place(kept, unreliable)
-
-  // A word comes before a scratch register, since it outlasts calls and gives the longest rows.
-  wants_word = @holders[kept] & outlasts_calls == 0 and unreliable & own_bit(kept) == 0
-  if wants_word and @highest_save(kept) is some(offset) { return :on_stack(offset) }
-
-  best_register(kept, @holders[kept])
-}
-
-spec fn Copies.lists(self, kept: Int, place: Place) -> Bool {
-  match place {
-    :in_register(register) => @holds(kept, register)
-    :on_stack(offset) => any save in @saves { save.kept == kept and save.offset == offset }
-    :lost => true
-  }
-}
-
-// A call's rule is also used while its callee runs, so a register that outlasts the call is best.
-// Those have the highest numbers.
-fn best_register(kept: Int, holders: Registers) -> Place {
-  claim if holders == 0 {
-    result is :lost
-  } else {
-    result is :in_register(register) and (holders >> Int(register)) & 1 == 1
-  }
-
-  own = kept_registers[kept]
-  if kept != return_address and holders & bit(own) != 0 { return :in_register(own) }
-  if holders == 0 { :lost } else { :in_register(Register.all[holders.bit_width() - 1]) }
 }

@@ -1,11 +1,13 @@
 // Works out the rule at every instruction of a program, from its code alone.
 import ./bodies { Bodies }
-import ./copies { Copies, Outlook, Registers }
+import ./copies { Copies, Outlook }
 import ./flow { Flow }
 import ./layout { Layout }
 import ./machine { Position }
 import ./program { Program, ProgramId }
+import ./register_sets { Registers, all_registers }
 import ./rule { Detail, Rule }
+import ./rule_choice
 
 // Few rules are different, so each is stored once and the instructions have their numbers.
 pub data Derived {
@@ -76,7 +78,7 @@ pub fn derive(program: Program) -> Derived {
 
   // First suppose that every register is restored. The code is only studied again if that mattered
   // somewhere that the returns don't bear it out.
-  hope = Outlook { can_return: true, restored: copies.all_registers }
+  hope = Outlook { can_return: true, restored: all_registers }
   var outlooks = List.filled(program.size(), hope)
   (hopeful, doubts) = study(program, paths, layouts, outlooks)
   if doubts.is_empty() { return hopeful }
@@ -129,7 +131,7 @@ fn study(
         every known in rule_numbers { known < numbers.size }
       invariant doubts.size <= at, every doubt in doubts { doubt.at < at }
 
-      found = facts.rule(program.code[at], layouts[at], outlooks[at])
+      found = rule_choice.choose(facts, program.code[at], layouts[at], outlooks[at])
       if found != previous {
         number = numbers.get_or_insert(found, u32(numbers.size))
         previous = found
