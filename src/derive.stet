@@ -1,6 +1,5 @@
 // Works out the rule at every instruction of a program, from its code alone.
 import ./bodies { Bodies }
-import ./copies { Copies, Outlook }
 import ./flow { Flow }
 import ./layout { Layout }
 import ./machine { Position }
@@ -8,6 +7,7 @@ import ./program { Program, ProgramId }
 import ./register_sets { Registers, all_registers }
 import ./rule { Detail, Rule }
 import ./rule_choice
+import ./tracker { Outlook, Tracker }
 
 // Few rules are different, so each is stored once and the instructions have their numbers.
 pub data Derived {
@@ -120,8 +120,8 @@ fn study(
   var is_studied = List.filled(program.size(), false), doubts = List<Doubt>()
   var previous = Rule.unknown(:unreached), number = u32(0)
   _ = paths.solve(
-    Copies.on_entry(is_outermost: true),
-    Copies.on_entry(is_outermost: false),
+    Tracker.on_entry(is_outermost: true),
+    Tracker.on_entry(is_outermost: false),
     (at, edit facts) => facts.step(program.code[at], layouts[at], outlooks[at]),
     (at, facts) => {
       invariant are_in_order(calls),
@@ -143,9 +143,9 @@ fn study(
         calls.push(Call { at: u32(at), target: program.code[at].target() })
       }
 
-      unrestored = if program.code[at] is :ret { facts.out_of_place() } else { 0 }
-      if facts.unlisted | unrestored != 0 {
-        doubts.push(Doubt { at: u32(at), unlisted: facts.unlisted, unrestored })
+      unrestored = if program.code[at] is :ret { facts.copies.out_of_place() } else { 0 }
+      if facts.guesses.unlisted | unrestored != 0 {
+        doubts.push(Doubt { at: u32(at), unlisted: facts.guesses.unlisted, unrestored })
       }
     },
   )

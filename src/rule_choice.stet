@@ -3,18 +3,19 @@
 // Not every copy in the frame is a save. It may be an argument or a local, which a callee or a
 // pointer is free to change. So a register that outlasts calls is chosen before any word, and the
 // highest word before the others.
-import ./copies { Copies, Outlook }
+import ./copies { Copies }
 import ./layout { Layout }
 import ./machine { Instruction, Register }
 import ./register_sets { Kept, Registers, bit, outlasts_calls, own_bit }
 import ./rule { Frame, Place, Rule, kept_count, kept_registers, return_address }
 import ./semantics { Step }
+import ./tracker { Outlook, Tracker }
 
-pub fn choose(copies: Copies, instruction: Instruction, layout: Layout, ahead: Outlook) -> Rule {
+pub fn choose(facts: Tracker, instruction: Instruction, layout: Layout, ahead: Outlook) -> Rule {
   // An instruction with no base is unknown, unless it's outermost and its paths don't disagree.
   claim if layout.anchor is :missing(reason) {
     result
-      == if copies.is_outermost and reason is :base_lost {
+      == if facts.is_outermost and reason is :base_lost {
         :outermost(none)
       } else {
         :unknown(reason)
@@ -25,7 +26,7 @@ pub fn choose(copies: Copies, instruction: Instruction, layout: Layout, ahead: O
 
   // Each place in the rule really has its register's value from the function's entry.
   claim every run: Step {
-    if result is :known(frame) and copies.describes(run.before, run.entry) {
+    if result is :known(frame) and facts.copies.describes(run.before, run.entry) {
       every kept in 0..kept_count {
         wanted = run.entry.get(kept_registers[kept])
         match frame.places[kept] {
@@ -39,9 +40,10 @@ pub fn choose(copies: Copies, instruction: Instruction, layout: Layout, ahead: O
 
   // An instruction that has a base is only unknown if the return address has no place.
   claim if layout.anchor is :found(base) {
-    if copies.is_outermost {
+    passed_over = facts.guesses.unreliable(facts.copies, instruction, ahead.restored)
+    if facts.is_outermost {
       result == :outermost(base)
-    } else if has_no_place(copies, return_address, copies.unreliable(instruction, ahead.restored)) {
+    } else if has_no_place(facts.copies, return_address, passed_over) {
       result == :unknown(:return_lost)
     } else {
       result is :known(_)
@@ -50,15 +52,18 @@ pub fn choose(copies: Copies, instruction: Instruction, layout: Layout, ahead: O
 
   base = match layout.anchor {
     :found(base) => base
-    :missing(:base_lost) if copies.is_outermost => return :outermost(none)
+    :missing(:base_lost) if facts.is_outermost => return :outermost(none)
     :missing(reason) => return :unknown(reason)
   }
 
-  if copies.is_outermost { return :outermost(base) }
+  if facts.is_outermost { return :outermost(base) }
 
   var places = [Place.lost; kept_count]
-  unreliable = copies.unreliable(instruction, ahead.restored)
-  for kept in 0..kept_count { places[kept] = best_place(copies, u8(kept), unreliable) }
+  unreliable = facts.guesses.unreliable(facts.copies, instruction, ahead.restored)
+  for kept in 0..kept_count {
+    places[kept] = best_place(facts.copies, u8(kept), unreliable)
+  }
+
   if places[return_address] is :lost { return :unknown(:return_lost) }
   :known(Frame { base, places })
 }
