@@ -3,11 +3,12 @@ import ./bodies { Bodies }
 import ./flow { Flow }
 import ./layout { Layout }
 import ./machine { Position }
+import ./numbering { Numbering }
+import ./outlook { Evidence, Outlook }
 import ./program { Program, ProgramId }
-import ./register_sets { Registers, all_registers }
 import ./rule { Detail, Rule }
 import ./rule_choice
-import ./tracker { Outlook, Tracker }
+import ./tracker { Tracker }
 
 // Few rules are different, so each is stored once and the instructions have their numbers.
 pub data Derived {
@@ -75,90 +76,87 @@ pub fn derive(program: Program) -> Derived {
 
   paths = Flow(program)
   layouts = layout.find(program, paths)
+  var outlooks = List.filled(program.size(), outlook.hopeful)
+  (numbered, evidence) = study(program, paths, layouts, outlooks)
+  first_try = with_calls_and_bodies(numbered, program, paths, layouts)
+  was_misled = evidence.correct(edit outlooks, paths, first_try.bodies)
+  if not was_misled { return first_try }
 
-  // First suppose that every register is restored. The code is only studied again if that mattered
-  // somewhere that the returns don't bear it out.
-  hope = Outlook { can_return: true, restored: all_registers }
-  var outlooks = List.filled(program.size(), hope)
-  (hopeful, doubts) = study(program, paths, layouts, outlooks)
-  if doubts.is_empty() { return hopeful }
-
-  correct_outlooks(edit outlooks, paths, hopeful.bodies, doubts)
-  if doubts.all(doubt => doubt.unlisted & ~outlooks[doubt.at].restored == 0) { return hopeful }
-  study(program, paths, layouts, outlooks).0
+  with_calls_and_bodies(study(program, paths, layouts, outlooks).0, program, paths, layouts)
 }
 
-// An instruction where some values may be unlisted, or a `ret` where some aren't seen in place.
-type Doubt { at: Position, unlisted: Registers, unrestored: Registers }
-
-inline fn correct_outlooks(edit outlooks: [Outlook], paths: Flow, found: Bodies, doubts: [Doubt]) {
-  var unrestored = List.filled(outlooks.size, Registers(0))
-  for doubt in doubts { unrestored[found.numbers[doubt.at]] |= doubt.unrestored }
-  for at, edit outlook in outlooks {
-    outlook.can_return = paths.can_return(u32(at))
-    outlook.restored = if outlook.can_return { ~unrestored[found.numbers[at]] } else { 0 }
-  }
-}
-
+// Finds each instruction's rule, given what lies ahead of it.
 fn study(
   program: Program,
   paths: Flow,
   layouts: [Layout],
   outlooks: [Outlook],
-) -> (Derived, List<Doubt>) {
+) -> (Numbering, Evidence) {
   proved require paths.is_for(program)
   proved require layouts.size == program.code.size and outlooks.size == program.code.size
-  claim result.0.program == program.id and result.0.rule_numbers.size == program.code.size
-  claim result.0.is_tidy() and result.0.detail is :full
-  claim every call in result.0.calls { is_call_in(program, call) }
-  claim every doubt in result.1 { doubt.at < program.code.size }
+  claim result.0.by_instruction.size == program.code.size
+  claim result.0.numbers.size <= program.code.size + 1
+  claim result.1.is_before(program.code.size)
   claim never panics
   claim terminates
 
-  var numbers = Map<Rule, u32>.of_pairs([(:unknown(:unreached), 0)])
-  var rule_numbers = List.filled(program.size(), u32(0)), calls = List<Call>()
-  var is_studied = List.filled(program.size(), false), doubts = List<Doubt>()
-  var previous = Rule.unknown(:unreached), number = u32(0)
+  var numbered = Numbering(program.size()), evidence = Evidence()
   _ = paths.solve(
     Tracker.on_entry(is_outermost: true),
     Tracker.on_entry(is_outermost: false),
     (at, edit facts) => facts.step(program.code[at], layouts[at], outlooks[at]),
     (at, facts) => {
-      invariant are_in_order(calls),
-        every call in calls { call.at < at and is_call_in(program, call) }
-      invariant number < numbers.size <= at + 1, every _, known in numbers { known < numbers.size }
-      invariant rule_numbers.size == program.code.size,
-        every known in rule_numbers { known < numbers.size }
-      invariant doubts.size <= at, every doubt in doubts { doubt.at < at }
+      invariant numbered.by_instruction.size == program.code.size, numbered.numbers.size <= at + 1
+      invariant evidence.is_before(at)
 
-      found = rule_choice.choose(facts, program.code[at], layouts[at], outlooks[at])
-      if found != previous {
-        number = numbers.get_or_insert(found, u32(numbers.size))
-        previous = found
-      }
-
-      rule_numbers[at] = number
-      is_studied[at] = true
-      if program.code[at].is_call() {
-        calls.push(Call { at: u32(at), target: program.code[at].target() })
-      }
-
-      unrestored = if program.code[at] is :ret { facts.copies.out_of_place() } else { 0 }
-      if facts.guesses.unlisted | unrestored != 0 {
-        doubts.push(Doubt { at: u32(at), unlisted: facts.guesses.unlisted, unrestored })
-      }
+      numbered.set(u32(at), rule_choice.choose(facts, program.code[at], layouts[at], outlooks[at]))
+      evidence.note_unlisted(u32(at), facts.guesses.unlisted)
+      if program.code[at] is :ret { evidence.note_return(u32(at), facts.copies.out_of_place()) }
     },
   )
 
-  derived = Derived {
+  (numbered, evidence)
+}
+
+fn with_calls_and_bodies(
+  take numbered: Numbering,
+  program: Program,
+  paths: Flow,
+  layouts: [Layout],
+) -> Derived {
+  proved require paths.is_for(program) and layouts.size == program.code.size
+  proved require numbered.by_instruction.size == program.code.size
+  proved require numbered.numbers.size <= program.code.size + 1
+  claim result.program == program.id and result.rule_numbers.size == program.code.size
+  claim result.is_tidy() and result.detail is :full
+  claim every call in result.calls { is_call_in(program, call) }
+
+  is_studied = layouts.map(layout => layout.is_studied())
+  (rules, rule_numbers) = numbered.into_lists()
+  Derived {
     program: program.id,
-    rules: numbers.keys(),
+    rules,
     rule_numbers,
-    calls,
+    calls: list_calls(program, is_studied),
     bodies: bodies.find(program, paths, is_studied),
   }
+}
 
-  (derived, doubts)
+fn list_calls(program: Program, is_studied: [Bool]) -> List<Call> {
+  proved require is_studied.size == program.code.size
+  claim are_in_order(result), every call in result { is_call_in(program, call) }
+
+  var calls = List<Call>()
+  for at, instruction in program.code {
+    invariant are_in_order(calls),
+      every call in calls { call.at < at and is_call_in(program, call) }
+
+    if is_studied[at] and instruction.is_call() {
+      calls.push(Call { at: u32(at), target: instruction.target() })
+    }
+  }
+
+  calls
 }
 
 // Leaves s0 to s4 out of every rule. Rules that are then the same get one number.

@@ -2,7 +2,9 @@
 // will restore the register from. Any other may be an argument or a local, which a callee or a
 // pointer is free to change. A guess can drop a copy or pass over it, but never add one.
 //
-// README.md's rule for that is `discounted`, and the fields are the evidence for it.
+// README.md's rule for that is `discounted`. It goes by the fields below, and by which registers
+// are
+// *restored*, which outlook.stet explains.
 //
 // A load or a store is *unplaced* if its address is at no fixed distance from the frame. While
 // that's true of sp, it's *moving*, and the code doesn't show which words are freed.

@@ -16,6 +16,9 @@ pub data Layout {
 
 pub type Anchor = found(Base) | missing(Reason)
 
+// Whether some path leads to the instruction.
+pub fn Layout.is_studied(self) -> Bool { @anchor is not :missing(:unreached) }
+
 // Whether the layout is right about this run of the instruction.
 pub spec fn Layout.is_true(self, instruction: Instruction, run: Step) -> Bool {
   (if @anchor is :found(base) {

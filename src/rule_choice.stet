@@ -6,10 +6,11 @@
 import ./copies { Copies }
 import ./layout { Layout }
 import ./machine { Instruction, Register }
+import ./outlook { Outlook }
 import ./register_sets { Kept, Registers, bit, outlasts_calls, own_bit }
 import ./rule { Frame, Place, Rule, kept_count, kept_registers, return_address }
 import ./semantics { Step }
-import ./tracker { Outlook, Tracker }
+import ./tracker { Tracker }
 
 pub fn choose(facts: Tracker, instruction: Instruction, layout: Layout, ahead: Outlook) -> Rule {
   // An instruction with no base is unknown, unless it's outermost and its paths don't disagree.

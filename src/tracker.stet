@@ -5,13 +5,10 @@ import ./flow { Facts }
 import ./guesses { Guesses }
 import ./layout { Layout }
 import ./machine { Instruction, Register }
-import ./register_sets { Kept, Registers }
+import ./outlook { Outlook }
+import ./register_sets { Kept }
 import ./rule { kept_count }
 import ./semantics { State, Step }
-
-// What lies ahead of an instruction. A register is *restored* if the instruction can lead to a
-// `ret`, and the register is known to be in place at every `ret` of its body.
-pub data Outlook { can_return: Bool, restored: Registers }
 
 pub type Tracker {
   pub readonly copies: Copies,
