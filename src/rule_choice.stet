@@ -78,11 +78,15 @@ fn best_place(copies: Copies, kept: Kept, unreliable: Registers) -> Place {
   claim lists(copies, kept, result)
   claim (result is :lost) == has_no_place(copies, kept, unreliable)
 
+  // A saved register that still has its own value is the best place for it.
+  own = kept_registers[kept]
+  if kept != return_address and copies.holders[kept] & bit(own) != 0 { return :in_register(own) }
+
   // A word comes before a scratch register, since it outlasts calls and gives the longest rows.
   wants_word = copies.holders[kept] & outlasts_calls == 0 and unreliable & own_bit(kept) == 0
   if wants_word and copies.highest_save(kept) is some(offset) { return :on_stack(offset) }
 
-  best_register(kept, copies.holders[kept])
+  best_register(copies.holders[kept])
 }
 
 spec fn lists(copies: Copies, kept: Int, place: Place) -> Bool {
@@ -95,14 +99,12 @@ spec fn lists(copies: Copies, kept: Int, place: Place) -> Bool {
 
 // A call's rule is also used while its callee runs, so a register that outlasts the call is best.
 // Those have the highest numbers.
-fn best_register(kept: Int, holders: Registers) -> Place {
+fn best_register(holders: Registers) -> Place {
   claim if holders == 0 {
     result is :lost
   } else {
     result is :in_register(register) and (holders >> Int(register)) & 1 == 1
   }
 
-  own = kept_registers[kept]
-  if kept != return_address and holders & bit(own) != 0 { return :in_register(own) }
   if holders == 0 { :lost } else { :in_register(Register.all[holders.bit_width() - 1]) }
 }
