@@ -192,8 +192,6 @@ pub fn Copies.forget_lower_words(edit self, registers: Registers) {
   claim @lists_no_more_than(old self)
 
   for kept, register in kept_registers {
-    invariant @lists_no_more_than(old self)
-
     if registers & bit(register) != 0 and @highest_save(u8(kept)) is some(highest) {
       @saves.retain(save => save.kept != kept or save.offset == highest)
     }

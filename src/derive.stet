@@ -148,9 +148,6 @@ fn list_calls(program: Program, is_studied: [Bool]) -> List<Call> {
 
   var calls = List<Call>()
   for at, instruction in program.code {
-    invariant are_in_order(calls),
-      every call in calls { call.at < at and is_call_in(program, call) }
-
     if is_studied[at] and instruction.is_call() {
       calls.push(Call { at: u32(at), target: instruction.target() })
     }
