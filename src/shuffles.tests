@@ -1,5 +1,5 @@
 // Generates functions that shuffle one of their caller's values among registers and words, and
-// spoil the copies that they don't need, within the calling convention and README.md's two limits.
+// spoil the copies that they don't need, within the calling convention and README.md's limits.
 // Each is stopped at every instruction, and no frame or register may be false.
 import random { Rng }
 import ./machine { Register, volatile_registers }
@@ -85,7 +85,7 @@ fn World.may(self, action: Action) -> Bool {
       @traced.has(register) and (@shows(route) or @words[word] is not :reused)
 
     // If the code shows the load, the word is a copy like any other, and a callee that changes it
-    // comes under the second limit.
+    // comes under the limit on a highest copy.
     :reuse(word, route, spoiler) =>
       @highest() == word and @words[word] is :copy_of and not (@shows(route) and spoiler is :callee)
     else => true
